@@ -1,0 +1,3 @@
+# The Pancake Ice Nursery
+
+A game for any line-by-line TCP client. SPEC.md describes it.

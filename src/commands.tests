@@ -1,0 +1,13 @@
+expect parse_name(" Ann2 ") == "ann2"
+expect parse_name(each("", "a b", "ann:", "a\rb", "é", "abcdefghijklmnopq")) is none
+
+expect parse("  START 4   7 ") == :move(:start(vec2(4.0, 7.0)))
+expect parse("melt 99") == :move(:melt(99))
+expect parse(each("melt 0", "melt 100", "melt -1", "melt", "start 4", "start nan 4")) is none
+
+expect hint("melt everything") == "Try: melt PLATE"
+expect hint("dance") == "That isn't a command. Try: help"
+
+test "any line is a command or gets a hint" (line: Text) {
+  expect parse(line) is not none or hint(line).contains("Try: ")
+}

@@ -1,0 +1,52 @@
+// All the ice in the bay. Only this module can move ice between the slush and the plates.
+import ./plates { Number, Plate, fresh_mass }
+import ./refusals { Refusal }
+import ./sea { Vector }
+
+pub const total_mass = 40 * fresh_mass
+
+// A new plate starts this far from any other, so that a raft can only be built by nudging.
+const starting_gap = 1.0
+
+pub type Ice {
+  pub readonly plates: Map<Number, Plate> = Map(),
+  pub readonly slush: Int = total_mass,
+}
+  // No ice is ever lost or made.
+  claim @slush >= 0 and @slush + @plates.values().sum(plate => plate.mass()) == total_mass
+
+pub fn Ice.new() -> Ice { Ice {} }
+
+// Gathers slush into a new plate, which takes the lowest free number.
+pub fn Ice.start(edit self, owner: Str, position: Vector) -> Number {
+  if plates.off_the_shore(position) != position { fail Refusal.too_near_shore }
+  for number, plate in @plates {
+    if sea.distance(plate.position, position) < plates.diameter + starting_gap {
+      fail Refusal.too_near_plate(number)
+    }
+  }
+
+  if @slush < fresh_mass { fail Refusal.no_slush }
+  number = @free_number()
+  @slush -= fresh_mass
+  @plates[number] = Plate { owner, position }
+  number
+}
+
+fn Ice.free_number(self) -> Number {
+  claim not @plates.has(result)
+
+  for number in 1..=plates.max_number {
+    if not @plates.has(number) { return number }
+  }
+
+  panic("the slush runs out before the numbers do")
+}
+
+// Turns a plate back into slush.
+pub fn Ice.melt(edit self, number: Number) {
+  require @plates.has(number)
+
+  @slush += @plates[number].mass()
+  @plates.swap_remove(number)
+}

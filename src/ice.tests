@@ -1,0 +1,30 @@
+import vectors { vec2 }
+
+test "a plate is made of slush, and melts back into it" {
+  var ice = Ice {}
+  expect ice.start("ann", vec2(5.0, 5.0)) == 1
+  expect ice.start("ann", vec2(9.0, 5.0)) == 2
+  expect ice.slush == 26_600
+
+  ice.melt(1)
+  expect ice.slush == 27_300
+  expect ice.start("bo", vec2(20.0, 5.0)) == 1
+}
+
+test "a plate starts only in open water" {
+  var ice = Ice {}
+  _ = ice.start("ann", vec2(5.0, 5.0))
+  expect ice.start("ann", vec2(8.0, 5.0)) fails :too_near_plate(1)
+  expect ice.start("ann", vec2(each(1.0, 35.0), 15.0)) fails :too_near_shore
+  expect ice.start("ann", vec2(15.0, each(1.0, 21.0))) fails :too_near_shore
+}
+
+test "the slush makes forty fresh plates" {
+  var ice = Ice {}
+  for i in 0..40 {
+    _ = ice.start("ann", vec2(F64(2 + i % 9 * 4), F64(2 + i / 9 * 4)))
+  }
+
+  expect ice.slush == 0
+  expect ice.start("ann", vec2(34.0, 20.0)) fails :no_slush
+}

@@ -1,0 +1,30 @@
+// nursery --listen HOST:PORT
+//
+// The Pancake Ice Nursery: one freezing bay, shared by everyone who connects.
+
+import cli
+import net
+import tasks
+import server/listener
+import ./game { Shared }
+import ./talk
+
+data Options is cli.Cli {
+  listen: net.Address,  // where players connect
+}
+
+// The exit code is 2 for a bad option, and 1 for any other failure.
+fn main() {
+  Options { listen: address } = cli.read<Options>("nursery")
+  with Shared = game.new() {
+    has_listened = listener.serve(
+      address.host,
+      address.port,
+      talk.options,
+      port => Console.line("listening on {address.line_with_port(port)}"),
+      talk.handle_connection,
+      talk.send_goodbye,
+    )
+    if not has_listened { tasks.quit(1) }
+  }
+}

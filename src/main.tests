@@ -1,0 +1,85 @@
+// What players see, from the real main on a simulated network and clock.
+import tasks
+import server/scenarios { checkpoint, close, send_sigterm, write_bytes }
+
+fn with_server(scenario: fn()) {
+  scenarios.run(main, settings: ["--listen", "127.0.0.1:8090"], scenario)
+}
+
+// Sends text on the named connection, which stays open, and returns what arrives within a second.
+fn send(connection: Str, text: Str) -> Text {
+  write_bytes(connection, text, 1s).bytes().utf8_lossy()
+}
+
+fn receive(connection: Str) -> Text { send(connection, "") }
+
+fn join(name: Str) { expect send(name, "{name}\n").contains("Welcome, {name}.") }
+
+test "a player starts and melts a plate, and a typo does no harm" with scenarios {
+  with_server(() => {
+    join("ann")
+    expect send("ann", "start 5 5\r\n") == "Slush gathers into plate 1.\n"
+    expect send("ann", "start -9223372036854775808 5\n") == "? That's too near the shore.\n"
+    expect send("ann", "melt one\n") == "? Try: melt PLATE\n"
+    expect send("ann", "melt 1\nmelt 1\n") == "Plate 1 melts into slush.\n? There is no plate 1.\n"
+    expect write_bytes("ann", "quit\n", 1s).is_closed()
+  })
+}
+
+test "a bad name or a line that's too long ends the connection" with scenarios {
+  with_server(() => {
+    reply = write_bytes("a", each("start 5 5\n", "ann\n{"x".repeat(300)}\n"), 1s)
+    expect reply.bytes().ends_with("Goodbye.\n") and reply.is_closed()
+  })
+}
+
+test "a player's plates are theirs until they leave" with scenarios {
+  with_server(() => {
+    join("ann")
+    _ = send("ann", "start 5 5\nstart 15 5\n")
+    join("bo")
+    expect send("bo", "melt 1\n") == "? Plate 1 belongs to ann.\n"
+
+    close("ann")
+    _ = receive("bo")
+    expect send("bo", "melt 1\n") == "Plate 1 melts into slush.\n"
+
+    join("ann")
+    expect send("bo", "melt 2\n").ends_with("? Plate 2 belongs to ann.\n")
+  })
+}
+
+test "one player can't take all the slush" with scenarios {
+  with_server(() => {
+    join("ann")
+    for i in 0..12 { _ = send("ann", "start {3 + i % 6 * 5} {3 + i / 6 * 5}\n") }
+    expect send("ann", "start 18 18\n") == "? You have 12 plates already. Melt one first.\n"
+  })
+}
+
+test "of those who ask for one name at once, one gets it" with scenarios {
+  with_server(() => {
+    replies = simulate(only: [], () => tasks.map_index(3, i => send("client-{i}", "ann\n")))
+    expect replies.count(reply => reply.contains("Welcome")) == 1
+    expect replies.count(reply => reply.contains("Pick another")) == 2
+  })
+}
+
+test "of those who start a plate in one spot at once, one gets it" with scenarios {
+  with_server(() => {
+    replies = simulate(only: [], () => tasks.map_index(3, i => send("p{i}", "p{i}\nstart 5 5\n")))
+    expect replies.count(reply => reply.contains("Slush gathers into plate 1.")) == 1
+    expect replies.count(reply => reply.contains("too near plate 1.")) == 2
+  })
+}
+
+test "a shutdown says goodbye, and doesn't wait for an idle player" with scenarios {
+  with_server(() => {
+    join("ann")
+    since = checkpoint()
+    send_sigterm()
+    expect since.exit_codes() == [0]
+    expect checkpoint().at - since.at < 1000
+    expect receive("ann") == "* The bay is closing. Goodbye.\n"
+  })
+}

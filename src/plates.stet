@@ -1,0 +1,29 @@
+// One plate of pancake ice. Ice is counted in whole kilograms, so that rounding can't lose any.
+import vectors { vec2 }
+import ./sea { Vector }
+
+pub const radius = 1.5
+pub const diameter = 2.0 * radius
+pub const max_number = 99  // A plate's number has to fit on the map.
+
+const core_mass = 500
+const fresh_edge = 200
+pub const fresh_mass = core_mass + fresh_edge
+
+pub type Number = Int where 1 <= it <= max_number
+pub type EdgeMass = Int where 0 <= it <= fresh_edge
+
+pub data Plate {
+  owner: Text,
+  position: Vector,
+  velocity: Vector = vec2(0.0, 0.0),  // in meters a second
+  edge: EdgeMass = fresh_edge,        // the jagged ice that can still be chipped off
+  rim: EdgeMass = 0,
+} where edge + rim <= fresh_edge
+
+pub fn Plate.mass(self) -> Int { core_mass + @edge + @rim }
+
+// Returns the nearest position at which a whole plate lies in the bay.
+pub fn off_the_shore(position: Vector) -> Vector {
+  position.max(vec2(radius, radius)).min(vec2(F64(sea.width) - radius, F64(sea.height) - radius))
+}

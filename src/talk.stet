@@ -1,0 +1,72 @@
+// Handles one connection: it asks for a name, and then answers each line.
+import net
+import shared_state
+import tasks
+import server/listener
+import ./commands { Move }
+import ./game { Shared }
+
+const max_line_size = 256
+const max_players = 200
+
+pub const options: listener.Options = listener.Options {
+  max_connections: max_players,
+  files_per_connection: 0,
+  shutdown_timeout: 4s,
+  limits: tasks.Limits { cpu: :per_slice(10s), memory: 32 << 20 },
+}
+
+// However a connection ends, its Player is dropped, and that frees the name.
+unique type Player { name: Text } cleanup leave(name)
+
+fn leave(name: Str) { shared_state.change(Shared, (game, _) => game.leave(name)) }
+
+pub fn handle_connection(edit connection: listener.Connection) {
+  connection.send("The Pancake Ice Nursery. What's your name?\n")
+  player = admit(edit connection) else return
+  connection.send("Welcome, {player.name}. Type help to learn the game.\n")
+
+  // A player may only want to watch. TCP keepalive drops one who has gone.
+  connection.idle_timeout = forever
+  loop {
+    connection.mark_idle()
+    line = connection.read_line(max_line_size).utf8_lossy()
+    reply = match commands.parse(line) {
+      some(:move(move)) => play(player.name, move)
+      some(:help) => commands.help()
+      some(:quit) => return connection.send("Goodbye.\n")
+      none => "? {commands.hint(line)}"
+    }
+
+    connection.send("{reply}\n")
+  }
+}
+
+// A line that isn't a name ends the connection, since the client may speak some other protocol.
+fn admit(edit connection: listener.Connection) -> Player? {
+  loop {
+    connection.mark_idle()
+    name = commands.parse_name(connection.read_line(max_line_size).utf8_lossy()) else {
+      connection.send("? A name is 1 to {commands.max_name_size} letters or digits. Goodbye.\n")
+      return none
+    }
+
+    if shared_state.change(Shared, (game, _) => game.join(name)) { return Player { name } }
+    connection.send("? Someone here has that name. Pick another.\n")
+  }
+}
+
+fn play(player: Str, move: Move) -> Text {
+  shared_state.change(Shared, (game, _) => game.play(player, move)) catch refusal {
+    "? {refusal.message()}"
+  }
+}
+
+pub fn send_goodbye(socket: net.Conn, reason: listener.EndReason) {
+  match reason {
+    :full => _ = Net.write(socket, "? The bay is full. Try again later.\n")
+    :too_long => _ = Net.write(socket, "? That line is too long. Goodbye.\n")
+    :draining => _ = Net.write(socket, "* The bay is closing. Goodbye.\n")
+    :idle | :stopped(_) | :closed | :aborted => {}
+  }
+}
