@@ -1,4 +1,5 @@
 // All the ice in the bay. Only this module can move ice between the slush and the plates.
+import ./bonds { Bond, Pair }
 import ./plates { Number, Plate, fresh_mass }
 import ./refusals { Refusal }
 import ./sea { Vector }
@@ -11,9 +12,13 @@ const starting_gap = 1.0
 pub type Ice {
   pub readonly plates: Map<Number, Plate> = Map(),
   pub readonly slush: Int = total_mass,
+  pub readonly bonds: List<Bond> = [],
 }
   // No ice is ever lost or made.
   claim @slush >= 0 and @slush + @plates.values().sum(plate => plate.mass()) == total_mass
+
+  // A bond never outlives its plates.
+  claim every bond in @bonds { @plates.has(bond.pair.low) and @plates.has(bond.pair.high) }
 
 pub fn Ice.new() -> Ice { Ice {} }
 
@@ -49,4 +54,13 @@ pub fn Ice.melt(edit self, number: Number) {
 
   @slush += @plates[number].mass()
   @plates.swap_remove(number)
+  @bonds.retain(bond => not bond.pair.has(number))
+}
+
+pub fn Ice.has_bond(self, pair: Pair) -> Bool { @bonds.any(bond => bond.pair == pair) }
+
+pub fn Ice.freeze(edit self, pair: Pair) {
+  require @plates.has(pair.low), @plates.has(pair.high), not @has_bond(pair)
+
+  @bonds.push(Bond { pair })
 }

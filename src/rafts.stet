@@ -1,0 +1,56 @@
+// Rafts are never stored. They're worked out from the bonds, so they can't go out of date.
+import ./bonds { Bond, is_raft }
+import ./ice { Ice }
+import ./plates { Number }
+
+// A lone plate is a raft of one.
+pub data Raft { plates: List<Number> }
+
+pub fn Raft.has(self, number: Number) -> Bool { @plates.has(number) }
+
+pub fn around(ice: Ice, number: Number) -> Raft {
+  claim is_raft(result.plates, ice.bonds) and result.plates[0] == number
+
+  Raft { plates: bonds.group_around(number, ice.bonds) }
+}
+
+// No plate is in two of these rafts.
+pub spec fn are_apart(rafts: [Raft]) -> Bool {
+  every i in 0..rafts.size {
+    every j in 0..i {
+      every number in rafts[i].plates { not rafts[j].plates.has(number) }
+    }
+  }
+}
+
+// Returns the rafts in order of their lowest plates.
+pub fn all(ice: Ice) -> List<Raft> {
+  claim every raft in result { is_raft(raft.plates, ice.bonds) }
+  claim every number, _ in ice.plates {
+    any raft in result { raft.has(number) }
+  }
+
+  claim are_apart(result)
+
+  var found = List<Raft>()
+  for number in 1..plates.max_number + 1 {
+    invariant every raft in found { is_raft(raft.plates, ice.bonds) }
+    invariant every done, _ in ice.plates {
+      done >= number or any raft in found { raft.has(done) }
+    }
+
+    invariant are_apart(found)
+
+    if not ice.plates.has(number) or found.any(raft => raft.has(number)) { continue }
+    next = around(ice, number)
+    prove every raft in found {
+      every member in next.plates { not raft.plates.has(member) }
+    } by {
+      bonds.never_straddles(next.plates, raft.plates, ice.bonds, next.plates.size)
+    }
+
+    found.push(next)
+  }
+
+  found
+}
