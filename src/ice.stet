@@ -1,6 +1,6 @@
 // All the ice in the bay. Only this module can move ice between the slush and the plates.
 import ./bonds { Bond, Pair }
-import ./plates { Number, Plate, fresh_mass }
+import ./plates { Chips, Number, Plate, fresh_mass }
 import ./refusals { Refusal }
 import ./sea { Vector }
 
@@ -13,6 +13,7 @@ pub type Ice {
   pub readonly plates: Map<Number, Plate> = Map(),
   pub readonly slush: Int = total_mass,
   pub readonly bonds: List<Bond> = [],
+  wet: Map<Pair, Int> = Map(),  // the seconds until each of these pairs can freeze
 }
   // No ice is ever lost or made.
   claim @slush >= 0 and @slush + @plates.values().sum(plate => plate.mass()) == total_mass
@@ -34,7 +35,7 @@ pub fn Ice.start(edit self, owner: Str, position: Vector) -> Number {
   if @slush < fresh_mass { fail Refusal.no_slush }
   number = @free_number()
   @slush -= fresh_mass
-  @plates[number] = Plate { owner, position }
+  @plates[number] = Plate { owner, position, velocity: sea.current(position) }
   number
 }
 
@@ -60,7 +61,37 @@ pub fn Ice.melt(edit self, number: Number) {
 pub fn Ice.has_bond(self, pair: Pair) -> Bool { @bonds.any(bond => bond.pair == pair) }
 
 pub fn Ice.freeze(edit self, pair: Pair) {
-  require @plates.has(pair.low), @plates.has(pair.high), not @has_bond(pair)
+  require @plates.has(pair.low), @plates.has(pair.high)
+  proved require not @has_bond(pair)
 
   @bonds.push(Bond { pair })
+}
+
+pub fn Ice.chip(edit self, number: Number, mass: Size) -> Chips {
+  require @plates.has(number)
+  claim @slush == old @slush + result.to_slush
+
+  chips = @plates[number].chip(mass)
+  @slush += chips.to_slush
+  chips
+}
+
+pub fn Ice.shift(edit self, numbers: [Number], offset: Vector) {
+  for number in numbers { @plates[number].position += offset }
+}
+
+pub fn Ice.set_velocity(edit self, numbers: [Number], velocity: Vector) {
+  for number in numbers { @plates[number].velocity = velocity }
+}
+
+pub fn Ice.is_wet(self, pair: Pair) -> Bool { @wet.has(pair) }
+
+// Keeps two plates from freezing together for at least this long.
+pub fn Ice.splash(edit self, pair: Pair, seconds: Int) {
+  @wet[pair] = max(seconds, @wet.get(pair) else 0)
+}
+
+pub fn Ice.age_one_second(edit self) {
+  for pair in @wet.keys() { @wet[pair] -= 1 }
+  @wet.retain((_, seconds) => seconds > 0)
 }

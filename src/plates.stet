@@ -16,12 +16,29 @@ pub type EdgeMass = Int where 0 <= it <= fresh_edge
 pub data Plate {
   owner: Text,
   position: Vector,
-  velocity: Vector = vec2(0.0, 0.0),  // in meters a second
-  edge: EdgeMass = fresh_edge,        // the jagged ice that can still be chipped off
+  velocity: Vector,             // in meters a second
+  edge: EdgeMass = fresh_edge,  // the jagged ice that can still be chipped off
   rim: EdgeMass = 0,
 } where edge + rim <= fresh_edge
 
 pub fn Plate.mass(self) -> Int { core_mass + @edge + @rim }
+
+// Where the ice went that a knock took off.
+pub data Chips { to_rim: Int, to_slush: Int }
+
+// Knocks up to `mass` off the edge. Half piles up as rim, and the rest falls in the water.
+pub fn Plate.chip(edit self, mass: Size) -> Chips {
+  claim @edge == max(old @edge - mass, 0)
+  claim result.to_rim >= 0 and result.to_slush >= 0
+  claim result.to_rim + result.to_slush == old @edge - @edge
+  claim @rim == old @rim + result.to_rim
+
+  chipped = min(mass, @edge)
+  to_rim = chipped / 2
+  @edge -= chipped
+  @rim += to_rim
+  Chips { to_rim, to_slush: chipped - to_rim }
+}
 
 // Returns the nearest position at which a whole plate lies in the bay.
 pub fn off_the_shore(position: Vector) -> Vector {

@@ -1,12 +1,29 @@
 // Rafts are never stored. They're worked out from the bonds, so they can't go out of date.
+import vectors { vec2 }
 import ./bonds { Bond, is_raft }
 import ./ice { Ice }
-import ./plates { Number }
+import ./plates { Number, Plate }
+import ./sea { Vector }
 
 // A lone plate is a raft of one.
 pub data Raft { plates: List<Number> }
 
 pub fn Raft.has(self, number: Number) -> Bool { @plates.has(number) }
+
+pub fn Raft.mass(self, ice: Ice) -> Int { @plates.sum(number => ice.plates[number].mass()) }
+
+pub fn Raft.center(self, ice: Ice) -> Vector { @mean_by_mass(ice, plate => plate.position) }
+
+pub fn Raft.velocity(self, ice: Ice) -> Vector { @mean_by_mass(ice, plate => plate.velocity) }
+
+fn Raft.mean_by_mass(self, ice: Ice, value: fn(Plate) -> Vector) -> Vector {
+  var total: Vector = vec2(0.0, 0.0)
+  for number in @plates {
+    total += value(ice.plates[number]) * F64(ice.plates[number].mass())
+  }
+
+  total / F64(@mass(ice))
+}
 
 pub fn around(ice: Ice, number: Number) -> Raft {
   claim is_raft(result.plates, ice.bonds) and result.plates[0] == number

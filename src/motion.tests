@@ -1,0 +1,96 @@
+import random
+
+const east: Vector = vec2(1.0, 0.0)
+
+fn plates_at(spots: [(Int, Int)]) -> Ice {
+  var ice = Ice()
+  for (x, y) in spots { _ = ice.start("ann", vec2(F64(x), F64(y))) }
+  ice
+}
+
+fn run(edit ice: Ice, seconds: Int) -> List<Event> {
+  var happened = List<Event>()
+  for _ in 0..seconds { happened += run_one_second(edit ice) }
+  happened
+}
+
+expect contact_at(0.5) == :gentle
+expect contact_at(0.51) == :knock(40)
+expect contact_at(1.5) == :knock(110)
+
+test "the current carries plates clockwise" {
+  var ice = plates_at([(18, 3), (33, 11), (18, 19)])
+  expect run(edit ice, 30) == []
+  expect ice.plates[1].position.x > 20.0
+  expect ice.plates[2].position.y > 12.0
+  expect ice.plates[3].position.x < 16.0
+}
+
+test "a gentle contact freezes and chips nothing, and the two then move as one" {
+  var ice = plates_at([(14, 11), (19, 11)])
+  nudge(edit ice, 1, east, 0.4)
+  expect run(edit ice, 15) == [:froze(Pair(1, 2))]
+  expect ice.plates.all((_, plate) => plate.edge == 200)
+
+  nudge(edit ice, 2, vec2(0.0, -1.0), 1.6)
+  expect run(edit ice, 30) == []
+  expect ice.plates[1].position.y < 3.0
+  expect (sea.distance(ice.plates[1].position, ice.plates[2].position) - 3.0).abs() < 0.001
+}
+
+test "a hard knock chips both plates into rim and slush, and doesn't freeze" {
+  var ice = plates_at([(14, 11), (19, 11)])
+  nudge(edit ice, 1, east, 1.6)
+  expect run(edit ice, 15) == [:knocked(Pair(1, 2), Chips { to_rim: 100, to_slush: 100 })]
+  expect ice.plates.all((_, plate) => plate.edge == 100 and plate.rim == 50)
+  expect ice.slush == 26_700
+}
+
+test "a fast glancing blow is a knock" {
+  var ice = plates_at([(14, 11)])
+  _ = ice.start("ann", vec2(18.0, 13.8))
+  nudge(edit ice, 1, east, 1.6)
+  expect run(edit ice, 10) is [:knocked(_, _)]
+}
+
+test "a knock against the shore doesn't freeze on the rebound" {
+  var ice = plates_at([(30, 11), (34, 11)])
+  nudge(edit ice, 1, east, 1.6)
+  expect run(edit ice, 5) is [:knocked(_, _)]
+}
+
+test "a round plate has nothing more to chip" {
+  var ice = plates_at([(14, 11)])
+  expect ice.chip(1, 151) == Chips { to_rim: 75, to_slush: 76 }
+  expect ice.chip(1, 151) == Chips { to_rim: 24, to_slush: 25 }
+  expect ice.chip(1, 151) == Chips { to_rim: 0, to_slush: 0 }
+}
+
+test "a plate that settles in a notch freezes to both sides" {
+  var ice = plates_at([(15, 11), (19, 11), (18, 15)])
+  ice.shift([1], vec2(1.0, 0.0))
+  ice.shift([3], vec2(-0.5, 0.0))
+  ice.freeze(Pair(1, 2))
+  nudge(edit ice, 3, vec2(0.0, -1.0), 0.4)
+  _ = run(edit ice, 15)
+  expect ice.bonds.size == 3
+}
+
+test "in a crowded bay, plates stay off the shore and off each other" (seed: u8) {
+  var ice = plates_at(List.filled_by(40, i => (2 + i % 9 * 4, 2 + i / 9 * 4)))
+  var rng = random.new(seed)
+  for _ in 0..20 {
+    for _ in 0..5 {
+      angle = 7.0 * rng.float()
+      nudge(edit ice, rng.between(1, 40), vec2(angle.cos(), angle.sin()), 1.6)
+    }
+
+    _ = run_one_second(edit ice)
+    for number, plate in ice.plates {
+      expect sea.distance(plates.off_the_shore(plate.position), plate.position) < 0.001
+      for other, neighbor in ice.plates {
+        if other < number { expect sea.distance(neighbor.position, plate.position) > 2.3 }
+      }
+    }
+  }
+}
