@@ -8,13 +8,35 @@ pub const max_name_size = 16
 pub type Command = move(Move) | help | quit
 
 // A command that changes the bay.
-pub type Move = start(Vector) | melt(Number)
+pub type Move = start(Vector) | nudge(Number, Aim, Strength) | melt(Number)
 
-table Verb | usage: Str   | purpose: Str {
-  start    | "start X Y"  | "gather slush into a plate, X m east (2-34) and Y m south (2-20)"
-  melt     | "melt PLATE" | "turn a plate back into slush"
-  help     | "help"       | "show this"
-  quit     | "quit"       | "leave the bay"
+// To aim at one plate, give it twice.
+pub type Aim = compass(Direction) | between(Number, Number)
+
+pub table Direction | east: F64 | south: F64 {
+  n                 | 0.0       | -1.0
+  ne                | 1.0       | -1.0
+  e                 | 1.0       | 0.0
+  se                | 1.0       | 1.0
+  s                 | 0.0       | 1.0
+  sw                | -1.0      | 1.0
+  w                 | -1.0      | 0.0
+  nw                | -1.0      | -1.0
+}
+
+// The speed is a lone plate's, in meters a second.
+pub table Strength | speed: F64 {
+  soft             | 0.4
+  firm             | 0.8
+  hard             | 1.6
+}
+
+table Verb | usage: Str                         | purpose: Str {
+  start    | "start X Y"                        | "make a plate X m east (2-34), Y m south (2-20)"
+  nudge    | "nudge PLATE AIM [soft|firm|hard]" | "push it; AIM is n, ne, e... or: to 4, to 4 5"
+  melt     | "melt PLATE"                       | "turn a plate back into slush"
+  help     | "help"                             | "show this"
+  quit     | "quit"                             | "leave the bay"
 }
 
 // Everyone sees a name, so it can't hold anything that could pass for other output.
@@ -26,11 +48,29 @@ pub fn parse_name(line: Str) -> Text? {
 
 pub fn parse(line: Str) -> Command? {
   lowered = line.lower_ascii()
-  match lowered.words().list() {
+  words = lowered.words().list()
+  match words {
+    ["nudge", plate, ..] => :move(try parse_nudge(try parse_number(plate), words[2..]))
     ["start", x, y] => :move(:start(vec2(F64(try x.to_int()), F64(try y.to_int()))))
     ["melt", plate] => :move(:melt(try parse_number(plate)))
     ["help"] => :help
     ["quit"] => :quit
+    else => none
+  }
+}
+
+fn parse_nudge(number: Number, words: [Str]) -> Move? {
+  match Strength.from_name(try words.last()) {
+    some(strength) => :nudge(number, try parse_aim(words[..words.size - 1]), strength)
+    none => :nudge(number, try parse_aim(words), :soft)
+  }
+}
+
+fn parse_aim(words: [Str]) -> Aim? {
+  match words {
+    [direction] => :compass(try Direction.from_name(direction))
+    ["to", only] => :between(try parse_number(only), try parse_number(only))
+    ["to", one, other] => :between(try parse_number(one), try parse_number(other))
     else => none
   }
 }
@@ -45,5 +85,5 @@ pub fn hint(line: Str) -> Text {
 }
 
 pub fn help() -> Text {
-  Verb.all.map(verb => "{verb.usage}\n    {verb.purpose}").join("\n")
+  Verb.all.map(verb => "{verb.usage.pad_end(32)} {verb.purpose}").join("\n")
 }

@@ -1,22 +1,51 @@
 // The state that all connections share: the bay, who is in it, and what each of them may do.
-import shared_state { SharedState }
-import ./commands { Move }
+import shared_state { SharedState, Tx, Visitor }
+import vectors { vec2 }
+import ./commands { Aim, Move }
+import ./events { Event }
 import ./ice { Ice }
+import ./motion
 import ./plates { Number }
+import ./players { Outbox, Players }
+import ./rafts
 import ./refusals { Refusal }
+import ./sea { Vector }
 
 const max_plates_each = 12
 
 pub shared port Shared = SharedState<Game>
 
-pub type Game { ice: Ice = Ice(), present: Set<Text> = Set() }
+pub type Game { ice: Ice = Ice(), pub readonly players: Players = Players() }
 
-pub fn new() -> SharedState<Game> { shared_state.new(Game {}) }
+fn Game.visit_tables(edit self, edit visitor: Visitor) { @players.visit_tables(edit visitor) }
+
+pub fn new() -> SharedState<Game> { shared_state.new(Game {}, Game.visit_tables) }
 
 // Returns false if someone in the bay has that name.
-pub fn Game.join(edit self, player: Str) -> Bool { @present.add(player) }
+pub fn Game.join(edit self, player: Str) -> Bool {
+  if @players.has(player) { return false }
+  @players.add(player)
+  true
+}
 
-pub fn Game.leave(edit self, player: Str) { @present.swap_remove(player) }
+pub fn Game.leave(edit self, player: Str) { @players.remove(player) }
+
+pub fn Game.take_news(edit self, player: Str) -> Outbox { @players.take_news(player) }
+
+pub fn Game.run_one_second(edit self, edit tx: Tx) {
+  for event in motion.run_one_second(edit @ice) { @announce(edit tx, event) }
+}
+
+fn Game.announce(edit self, edit tx: Tx, event: Event) {
+  message = event.message()
+  for player in @audience(event) { @players.tell(edit tx, player, message) }
+}
+
+fn Game.audience(self, event: Event) -> List<Text> {
+  pair = event.place() else return @players.names()
+  owners = rafts.around(@ice, pair.low).owners(@ice)
+  owners.union(rafts.around(@ice, pair.high).owners(@ice)).keys()
+}
 
 // Makes a player's move, and returns what to tell them.
 pub fn Game.play(edit self, player: Str, move: Move) -> Text {
@@ -27,6 +56,11 @@ pub fn Game.play(edit self, player: Str, move: Move) -> Text {
       }
 
       "Slush gathers into plate {@ice.start(player, position)}."
+    }
+    :nudge(number, aim, strength) => {
+      if @refusal_to_handle(player, number) is some(refusal) { fail refusal }
+      motion.nudge(edit @ice, number, heading(@ice, number, aim), strength.speed)
+      "You give plate {number} a {strength.name} nudge."
     }
     :melt(number) => {
       @melt(player, number)
@@ -43,6 +77,22 @@ fn Game.melt(edit self, player: Str, number: Number) {
 // Anyone may handle the plates of a player who has left, or those would tie up the slush for good.
 fn Game.refusal_to_handle(self, player: Str, number: Number) -> Refusal? {
   plate = @ice.plates.get(number) else return :no_such_plate(number)
-  if plate.owner != player and @present.has(plate.owner) { return :not_yours(number, plate.owner) }
+  if plate.owner != player and @players.has(plate.owner) { return :not_yours(number, plate.owner) }
   none
+}
+
+fn heading(ice: Ice, number: Number, aim: Aim) -> Vector {
+  match aim {
+    :compass(direction) => vec2(direction.east, direction.south).normalize_or_zero()
+    :between(one, other) => {
+      for target in [one, other] {
+        if not ice.plates.has(target) { fail Refusal.no_such_plate(target) }
+        if rafts.around(ice, number).has(target) { fail Refusal.same_raft }
+      }
+
+      // A plate that's already at the goal has no heading, so the nudge stops it there.
+      goal = ice.plates[one].position.mix(ice.plates[other].position, 0.5)
+      (goal - ice.plates[number].position).normalize_or_zero()
+    }
+  }
 }

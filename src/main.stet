@@ -4,6 +4,7 @@
 
 import cli
 import net
+import shared_state
 import tasks
 import server/listener
 import ./game { Shared }
@@ -24,7 +25,19 @@ fn main() {
       port => Console.line("listening on {address.line_with_port(port)}"),
       talk.handle_connection,
       talk.send_goodbye,
+      background: keep_time,
     )
     if not has_listened { tasks.quit(1) }
   }
+}
+
+// If the server falls behind, the bay slows down, and doesn't rush to catch up.
+fn keep_time() {
+  while tasks.sleep(1s) is :woke {
+    tasks.isolated(run_one_second) catch why { Log.line("the bay stood still for a second: {why}") }
+  }
+}
+
+fn run_one_second() {
+  shared_state.change(Shared, (game, tx) => game.run_one_second(edit tx))
 }

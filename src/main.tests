@@ -1,6 +1,6 @@
 // What players see, from the real main on a simulated network and clock.
 import tasks
-import server/scenarios { checkpoint, close, send_sigterm, write_bytes }
+import server/scenarios { checkpoint, close, send_sigterm, write_bytes, write_bytes_until }
 
 fn with_server(scenario: fn()) {
   scenarios.run(main, settings: ["--listen", "127.0.0.1:8090"], scenario)
@@ -12,6 +12,15 @@ fn send(connection: Str, text: Str) -> Text {
 }
 
 fn receive(connection: Str) -> Text { send(connection, "") }
+
+// Sends text, and expects to hear some news within `patience`. Returns all that arrived.
+fn await_news(name: Str, text: Str, news: Str, patience: Duration = 20s) -> Text {
+  heard = write_bytes_until(name, text, patience, reply => reply.bytes().contains(news))
+    .bytes()
+    .utf8_lossy()
+  expect heard.contains(news)
+  heard
+}
 
 fn join(name: Str) { expect send(name, "{name}\n").contains("Welcome, {name}.") }
 
@@ -39,6 +48,7 @@ test "a player's plates are theirs until they leave" with scenarios {
     _ = send("ann", "start 5 5\nstart 15 5\n")
     join("bo")
     expect send("bo", "melt 1\n") == "? Plate 1 belongs to ann.\n"
+    expect send("bo", "nudge 1 n\n") == "? Plate 1 belongs to ann.\n"
 
     close("ann")
     _ = receive("bo")
@@ -81,5 +91,31 @@ test "a shutdown says goodbye, and doesn't wait for an idle player" with scenari
     expect since.exit_codes() == [0]
     expect checkpoint().at - since.at < 1000
     expect receive("ann") == "* The bay is closing. Goodbye.\n"
+  })
+}
+
+test "two players' plates freeze together, and only they hear of it" with scenarios {
+  with_server(() => {
+    for name in ["ann", "bo", "cy"] { join(name) }
+    _ = send("ann", "start 14 11\n")
+    _ = send("bo", "start 19 11\n")
+    expect send("ann", "nudge 1 to 3\n") == "? There is no plate 3.\n"
+    expect send("ann", "nudge 1 to 2\n") == "You give plate 1 a soft nudge.\n"
+
+    _ = await_news("bo", "", "* Plates 1 and 2 freeze together.\n")
+    expect receive("ann") == "* Plates 1 and 2 freeze together.\n"
+    expect receive("cy") == ""
+    expect send("ann", "nudge 1 to 2\n") == "? A raft can't be nudged toward itself.\n"
+  })
+}
+
+test "a hard nudge makes a knock" with scenarios {
+  with_server(() => {
+    join("ann")
+    _ = await_news(
+      "ann",
+      "start 14 11\nstart 19 11\nnudge 1 e hard\n",
+      "* Plates 1 and 2 knock: 100 kg piles up as rim, and 100 kg falls as slush.\n",
+    )
   })
 }

@@ -22,7 +22,7 @@ fn contact_at(speed: F64) -> Contact {
 }
 
 // Sets the speed through the water of a plate's raft, so nudges don't add up. A larger raft is
-// harder to move. `heading` has a length of 1.
+// harder to move. `heading` has a length of 1, or 0 to stop it.
 pub fn nudge(edit ice: Ice, number: Number, heading: Vector, speed: F64) {
   raft = rafts.around(ice, number)
   push = heading * (speed / F64(raft.plates.size).sqrt())

@@ -10,6 +10,10 @@ pub data Raft { plates: List<Number> }
 
 pub fn Raft.has(self, number: Number) -> Bool { @plates.has(number) }
 
+pub fn Raft.owners(self, ice: Ice) -> Set<Text> {
+  Set.of(@plates.map(number => ice.plates[number].owner))
+}
+
 pub fn Raft.mass(self, ice: Ice) -> Int { @plates.sum(number => ice.plates[number].mass()) }
 
 pub fn Raft.center(self, ice: Ice) -> Vector { @mean_by_mass(ice, plate => plate.position) }

@@ -8,6 +8,7 @@ pub type Refusal =
   | too_many_plates(limit: Int)
   | no_such_plate(Number)
   | not_yours(Number, owner: Text)
+  | same_raft
 
 pub fn Refusal.message(self) -> Text {
   match self {
@@ -17,5 +18,6 @@ pub fn Refusal.message(self) -> Text {
     :too_many_plates(limit) => "You have {limit} plates already. Melt one first."
     :no_such_plate(number) => "There is no plate {number}."
     :not_yours(number, owner) => "Plate {number} belongs to {owner}."
+    :same_raft => "A raft can't be nudged toward itself."
   }
 }

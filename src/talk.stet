@@ -1,10 +1,11 @@
-// Handles one connection: it asks for a name, and then answers each line.
+// Handles one connection: it asks for a name, and then answers each line and passes on the news.
 import net
 import shared_state
 import tasks
 import server/listener
 import ./commands { Move }
 import ./game { Shared }
+import ./players
 
 const max_line_size = 256
 const max_players = 200
@@ -12,6 +13,7 @@ const max_players = 200
 pub const options: listener.Options = listener.Options {
   max_connections: max_players,
   files_per_connection: 0,
+  read_timeout: 10m,
   shutdown_timeout: 4s,
   limits: tasks.Limits { cpu: :per_slice(10s), memory: 32 << 20 },
 }
@@ -29,8 +31,11 @@ pub fn handle_connection(edit connection: listener.Connection) {
   // A player may only want to watch. TCP keepalive drops one who has gone.
   connection.idle_timeout = forever
   loop {
-    connection.mark_idle()
-    line = connection.read_line(max_line_size).utf8_lossy()
+    news = shared_state.change(Shared, (game, _) => game.take_news(player.name))
+    connection.send(news.text)
+    if news.is_last { return }
+
+    line = read_line_unless_news(edit connection, player.name) else continue
     reply = match commands.parse(line) {
       some(:move(move)) => play(player.name, move)
       some(:help) => commands.help()
@@ -40,6 +45,16 @@ pub fn handle_connection(edit connection: listener.Connection) {
 
     connection.send("{reply}\n")
   }
+}
+
+fn read_line_unless_news(edit connection: listener.Connection, player: Str) -> Text? {
+  connection.mark_idle()
+  line = try connection.read_line_or(
+    max_line_size,
+    players.news_for(player),
+    () => shared_state.read(Shared, game => game.players.has_news(player)),
+  )
+  line.utf8_lossy()
 }
 
 // A line that isn't a name ends the connection, since the client may speak some other protocol.
