@@ -13,7 +13,17 @@ pub fn Pair.has(self, number: Number) -> Bool { @low == number or @high == numbe
 
 pub fn Pair.label(self) -> Text { "{@low}-{@high}" }
 
-pub data Bond { pair: Pair }
+pub const breaking_strain = 100
+const visible_strain = 25
+const seconds_per_hardening = 60
+
+pub type Strain = Int where 0 <= it < breaking_strain
+pub data Bond { pair: Pair, age: Size = 0, strain: Strain = 0 }
+
+// What a bond adds to its raft's stiffness.
+pub fn Bond.hardness(self) -> Int { min(1 + @age / seconds_per_hardening, 3) }
+
+pub fn Bond.is_strained(self) -> Bool { @strain >= visible_strain }
 
 pub spec fn are_bonded(bonds: [Bond], one: Number, other: Number) -> Bool {
   any bond in bonds {

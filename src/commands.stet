@@ -8,7 +8,7 @@ pub const max_name_size = 16
 pub type Command = move(Move) | help | quit
 
 // A command that changes the bay.
-pub type Move = start(Vector) | nudge(Number, Aim, Strength) | melt(Number)
+pub type Move = start(Vector) | nudge(Number, Aim, Strength) | cut(Number, Number) | melt(Number)
 
 // To aim at one plate, give it twice.
 pub type Aim = compass(Direction) | between(Number, Number)
@@ -34,6 +34,7 @@ pub table Strength | speed: F64 {
 table Verb | usage: Str                         | purpose: Str {
   start    | "start X Y"                        | "make a plate X m east (2-34), Y m south (2-20)"
   nudge    | "nudge PLATE AIM [soft|firm|hard]" | "push it; AIM is n, ne, e... or: to 4, to 4 5"
+  cut      | "cut PLATE PLATE"                  | "break a bond, to make a raft less stiff"
   melt     | "melt PLATE"                       | "turn a plate back into slush"
   help     | "help"                             | "show this"
   quit     | "quit"                             | "leave the bay"
@@ -52,6 +53,7 @@ pub fn parse(line: Str) -> Command? {
   match words {
     ["nudge", plate, ..] => :move(try parse_nudge(try parse_number(plate), words[2..]))
     ["start", x, y] => :move(:start(vec2(F64(try x.to_int()), F64(try y.to_int()))))
+    ["cut", one, other] => :move(:cut(try parse_number(one), try parse_number(other)))
     ["melt", plate] => :move(:melt(try parse_number(plate)))
     ["help"] => :help
     ["quit"] => :quit

@@ -1,13 +1,21 @@
 // What happens in the bay that players may want to hear of.
 import ./bonds { Pair }
 import ./plates { Chips }
+import ./swell { Swell }
 
-pub type Event = froze(Pair) | knocked(Pair, Chips)
+pub type Event =
+  | froze(Pair)
+  | knocked(Pair, Chips)
+  | strained(Pair)
+  | cracked(Pair)
+  | swell_near(Swell)
+  | swell_over
 
 // An event at a pair of plates is news only to those who share their rafts.
 pub fn Event.place(self) -> Pair? {
   match self {
-    :froze(pair) | :knocked(pair, _) => pair
+    :froze(pair) | :knocked(pair, _) | :strained(pair) | :cracked(pair) => pair
+    :swell_near(_) | :swell_over => none
   }
 }
 
@@ -15,6 +23,10 @@ pub fn Event.message(self) -> Text {
   match self {
     :froze(pair) => "Plates {pair.low} and {pair.high} freeze together."
     :knocked(pair, chips) => "Plates {pair.low} and {pair.high} knock: {describe_chips(chips)}."
+    :strained(pair) => "Bond {pair.label()} groans. Its raft is too stiff for this swell."
+    :cracked(pair) => "Crack! The swell breaks bond {pair.label()}."
+    :swell_near(swell) => swell.forecast()
+    :swell_over => "The swell has passed."
   }
 }
 

@@ -1,10 +1,11 @@
 // The state that all connections share: the bay, who is in it, and what each of them may do.
 import shared_state { SharedState, Tx, Visitor }
 import vectors { vec2 }
+import ./bay { Bay, wet_after_cut }
+import ./bonds { Pair }
 import ./commands { Aim, Move }
 import ./events { Event }
 import ./ice { Ice }
-import ./motion
 import ./plates { Number }
 import ./players { Outbox, Players }
 import ./rafts
@@ -15,11 +16,13 @@ const max_plates_each = 12
 
 pub shared port Shared = SharedState<Game>
 
-pub type Game { ice: Ice = Ice(), pub readonly players: Players = Players() }
+pub type Game { pub readonly bay: Bay, pub readonly players: Players = Players() }
 
 fn Game.visit_tables(edit self, edit visitor: Visitor) { @players.visit_tables(edit visitor) }
 
-pub fn new() -> SharedState<Game> { shared_state.new(Game {}, Game.visit_tables) }
+pub fn new(seed: u64) -> SharedState<Game> {
+  shared_state.new(Game { bay: Bay(seed) }, Game.visit_tables)
+}
 
 // Returns false if someone in the bay has that name.
 pub fn Game.join(edit self, player: Str) -> Bool {
@@ -33,7 +36,7 @@ pub fn Game.leave(edit self, player: Str) { @players.remove(player) }
 pub fn Game.take_news(edit self, player: Str) -> Outbox { @players.take_news(player) }
 
 pub fn Game.run_one_second(edit self, edit tx: Tx) {
-  for event in motion.run_one_second(edit @ice) { @announce(edit tx, event) }
+  for event in @bay.run_one_second() { @announce(edit tx, event) }
 }
 
 fn Game.announce(edit self, edit tx: Tx, event: Event) {
@@ -43,24 +46,28 @@ fn Game.announce(edit self, edit tx: Tx, event: Event) {
 
 fn Game.audience(self, event: Event) -> List<Text> {
   pair = event.place() else return @players.names()
-  owners = rafts.around(@ice, pair.low).owners(@ice)
-  owners.union(rafts.around(@ice, pair.high).owners(@ice)).keys()
+  owners = rafts.around(@bay.ice, pair.low).owners(@bay.ice)
+  owners.union(rafts.around(@bay.ice, pair.high).owners(@bay.ice)).keys()
 }
 
 // Makes a player's move, and returns what to tell them.
 pub fn Game.play(edit self, player: Str, move: Move) -> Text {
   match move {
     :start(position) => {
-      if @ice.plates.count((_, plate) => plate.owner == player) >= max_plates_each {
+      if @bay.ice.plates.count((_, plate) => plate.owner == player) >= max_plates_each {
         fail Refusal.too_many_plates(max_plates_each)
       }
 
-      "Slush gathers into plate {@ice.start(player, position)}."
+      "Slush gathers into plate {@bay.start(player, position)}."
     }
     :nudge(number, aim, strength) => {
       if @refusal_to_handle(player, number) is some(refusal) { fail refusal }
-      motion.nudge(edit @ice, number, heading(@ice, number, aim), strength.speed)
+      @bay.nudge(number, heading(@bay.ice, number, aim), strength.speed)
       "You give plate {number} a {strength.name} nudge."
+    }
+    :cut(one, other) => {
+      @cut(player, one, other)
+      "You cut the bond. It can't freeze again for {wet_after_cut} s."
     }
     :melt(number) => {
       @melt(player, number)
@@ -69,14 +76,25 @@ pub fn Game.play(edit self, player: Str, move: Move) -> Text {
   }
 }
 
+// A bond can be cut from either end.
+fn Game.cut(edit self, player: Str, one: Number, other: Number) {
+  if one == other or not @bay.ice.has_bond(Pair(one, other)) { fail Refusal.no_such_bond }
+  if @refusal_to_handle(player, one) is some(refusal)
+      and @refusal_to_handle(player, other) is not none {
+    fail refusal
+  }
+
+  @bay.cut(Pair(one, other))
+}
+
 fn Game.melt(edit self, player: Str, number: Number) {
   if @refusal_to_handle(player, number) is some(refusal) { fail refusal }
-  @ice.melt(number)
+  @bay.melt(number)
 }
 
 // Anyone may handle the plates of a player who has left, or those would tie up the slush for good.
 fn Game.refusal_to_handle(self, player: Str, number: Number) -> Refusal? {
-  plate = @ice.plates.get(number) else return :no_such_plate(number)
+  plate = @bay.ice.plates.get(number) else return :no_such_plate(number)
   if plate.owner != player and @players.has(plate.owner) { return :not_yours(number, plate.owner) }
   none
 }

@@ -21,6 +21,11 @@ pub type Ice {
   // A bond never outlives its plates.
   claim every bond in @bonds { @plates.has(bond.pair.low) and @plates.has(bond.pair.high) }
 
+  // Two plates have at most one bond.
+  claim every one in @bonds {
+    every other in @bonds { one.pair != other.pair or one == other }
+  }
+
 pub fn Ice.new() -> Ice { Ice {} }
 
 // Gathers slush into a new plate, which takes the lowest free number.
@@ -56,6 +61,7 @@ pub fn Ice.melt(edit self, number: Number) {
   @slush += @plates[number].mass()
   @plates.swap_remove(number)
   @bonds.retain(bond => not bond.pair.has(number))
+  @wet.retain((pair, _) => not pair.has(number))
 }
 
 pub fn Ice.has_bond(self, pair: Pair) -> Bool { @bonds.any(bond => bond.pair == pair) }
@@ -65,6 +71,16 @@ pub fn Ice.freeze(edit self, pair: Pair) {
   proved require not @has_bond(pair)
 
   @bonds.push(Bond { pair })
+}
+
+// Breaks a bond, and keeps its plates from freezing together again for a while.
+pub fn Ice.snap(edit self, pair: Pair, wet_seconds: Int) {
+  @bonds.retain(bond => bond.pair != pair)
+  @splash(pair, wet_seconds)
+}
+
+pub fn Ice.replace_bond(edit self, replacement: Bond) {
+  @bonds = @bonds.map(bond => if bond.pair == replacement.pair { replacement } else { bond })
 }
 
 pub fn Ice.chip(edit self, number: Number, mass: Size) -> Chips {
@@ -92,6 +108,7 @@ pub fn Ice.splash(edit self, pair: Pair, seconds: Int) {
 }
 
 pub fn Ice.age_one_second(edit self) {
+  @bonds = @bonds.map(bond => Bond { ..bond, age: bond.age + 1 })
   for pair in @wet.keys() { @wet[pair] -= 1 }
   @wet.retain((_, seconds) => seconds > 0)
 }

@@ -3,7 +3,7 @@ import tasks
 import server/scenarios { checkpoint, close, send_sigterm, write_bytes, write_bytes_until }
 
 fn with_server(scenario: fn()) {
-  scenarios.run(main, settings: ["--listen", "127.0.0.1:8090"], scenario)
+  scenarios.run(main, settings: ["--listen", "127.0.0.1:8090", "--seed", "1"], scenario)
 }
 
 // Sends text on the named connection, which stays open, and returns what arrives within a second.
@@ -117,5 +117,17 @@ test "a hard nudge makes a knock" with scenarios {
       "start 14 11\nstart 19 11\nnudge 1 e hard\n",
       "* Plates 1 and 2 knock: 100 kg piles up as rim, and 100 kg falls as slush.\n",
     )
+  })
+}
+
+test "either owner can cut a bond, and nobody else" with scenarios {
+  with_server(() => {
+    for name in ["ann", "bo", "cy"] { join(name) }
+    _ = send("ann", "start 14 11\n")
+    _ = await_news("bo", "start 19 11\nnudge 2 to 1\n", "freeze")
+    expect send("cy", "cut 1 2\n") == "? Plate 1 belongs to ann.\n"
+    expect send("bo", "cut 2 2\n") == "? No bond joins those plates.\n"
+    expect send("bo", "cut 1 2\n") == "You cut the bond. It can't freeze again for 60 s.\n"
+    expect send("bo", "cut 1 2\n") == "? No bond joins those plates.\n"
   })
 }

@@ -1,4 +1,5 @@
 import random
+import ./building
 
 const east: Vector = vec2(1.0, 0.0)
 
@@ -93,4 +94,18 @@ test "in a crowded bay, plates stay off the shore and off each other" (seed: u8)
       }
     }
   }
+}
+
+test "a cut inside a raft heals once it's dry" {
+  var ice = building.grid(2, 2)
+  ice.snap(Pair(1, 2), 60)
+  expect run(edit ice, 59) == []
+  expect run(edit ice, 1) == [:froze(Pair(1, 2))]
+}
+
+test "a new plate isn't wet because an old one with its number was" {
+  var ice = building.grid(2)
+  ice.snap(Pair(1, 2), 60)
+  ice.melt(2)
+  expect not ice.is_wet(Pair(1, 2))
 }

@@ -14,6 +14,10 @@ pub fn Raft.owners(self, ice: Ice) -> Set<Text> {
   Set.of(@plates.map(number => ice.plates[number].owner))
 }
 
+pub fn Raft.bonds(self, ice: Ice) -> List<Bond> { ice.bonds.filter(bond => @has(bond.pair.low)) }
+
+pub fn Raft.stiffness(self, ice: Ice) -> Int { @bonds(ice).sum(bond => bond.hardness()) }
+
 pub fn Raft.mass(self, ice: Ice) -> Int { @plates.sum(number => ice.plates[number].mass()) }
 
 pub fn Raft.center(self, ice: Ice) -> Vector { @mean_by_mass(ice, plate => plate.position) }

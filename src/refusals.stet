@@ -9,6 +9,7 @@ pub type Refusal =
   | no_such_plate(Number)
   | not_yours(Number, owner: Text)
   | same_raft
+  | no_such_bond
 
 pub fn Refusal.message(self) -> Text {
   match self {
@@ -19,5 +20,6 @@ pub fn Refusal.message(self) -> Text {
     :no_such_plate(number) => "There is no plate {number}."
     :not_yours(number, owner) => "Plate {number} belongs to {owner}."
     :same_raft => "A raft can't be nudged toward itself."
+    :no_such_bond => "No bond joins those plates."
   }
 }

@@ -1,0 +1,30 @@
+// Ready-made rafts for tests.
+import vectors { vec2 }
+import ./bonds { Pair }
+import ./ice { Ice }
+
+// One raft of ann's, numbered along its rows, with each plate bonded to its neighbors.
+pub fn grid(columns: Int, rows: Int = 1) -> Ice {
+  var ice = Ice()
+  for row in 0..rows {
+    for column in 0..columns {
+      number = ice.start("ann", vec2(34.0, 20.0))
+      ice.shift([number], vec2(F64(3 * column - 30), F64(3 * row - 16)))
+      if column > 0 { bond(edit ice, Pair(number - 1, number)) }
+      if row > 0 { bond(edit ice, Pair(number - columns, number)) }
+    }
+  }
+
+  ice
+}
+
+// The same, once its bonds are as hard as they get.
+pub fn hard_grid(columns: Int, rows: Int = 1) -> Ice {
+  var ice = grid(columns, rows)
+  for _ in 0..120 { ice.age_one_second() }
+  ice
+}
+
+fn bond(edit ice: Ice, pair: Pair) {
+  if not ice.has_bond(pair) { ice.freeze(pair) }
+}

@@ -1,0 +1,111 @@
+// Long waves come in sets. A raft that's too stiff to ride them strains across its middle, and
+// then cracks there.
+import random { Rng }
+import vectors { vec2 }
+import ./bonds { Bond, breaking_strain }
+import ./events { Event }
+import ./ice { Ice }
+import ./rafts { Raft }
+import ./sea { Vector }
+
+// These are in seconds.
+const calm_time = 100
+const warning_time = 30
+const running_time = 20
+const wet_after_crack = 20
+
+const easing = 5  // the strain that an unloaded bond loses in a second
+
+pub type Wavelength = Int where 40 <= it <= 120
+
+// `seconds_left` is the time until the swell starts, or until it ends if it's running.
+pub data Swell { wavelength: Wavelength, is_running: Bool = false, seconds_left: Int = calm_time }
+
+pub fn Swell.new(edit rng: Rng) -> Swell { Swell { wavelength: 10 * rng.between(4, 12) } }
+
+// The stiffest raft that can ride these waves.
+pub fn Swell.stiffness_limit(self) -> Int { 1200 / @wavelength }
+
+pub fn Swell.forecast(self) -> Text {
+  timing = if @is_running { "is running for" } else { "comes in" }
+  "Swell of {@wavelength} m {timing} {@seconds_left} s. It cracks rafts stiffer than {@stiffness_limit()}."
+}
+
+// Returns the news, if the swell is now near, has begun or has ended.
+pub fn Swell.run_one_second(edit self, edit rng: Rng) -> Event? {
+  @seconds_left -= 1
+  if @is_running {
+    if @seconds_left > 0 { return none }
+    self = Swell(edit rng)
+    return :swell_over
+  }
+
+  if @seconds_left == 0 {
+    self = Swell { ..self, is_running: true, seconds_left: running_time }
+  }
+
+  if @is_running or @seconds_left == warning_time { :swell_near(self) } else { none }
+}
+
+// Strains or eases every bond for a second, and breaks those that can take no more.
+pub fn Swell.flex(self, edit ice: Ice) -> List<Event> {
+  // A bond breaks only in a running swell, if it was already strained and its raft is too stiff.
+  claim every bond in old ice.bonds {
+    ice.has_bond(bond.pair)
+      or @is_running
+        and bond.is_strained()
+        and rafts.around(old ice, bond.pair.low).stiffness(old ice) > @stiffness_limit()
+  }
+
+  // Every bond is judged by the rafts as they were, so that a crack runs right across at once.
+  before = copy ice
+  var happened = List<Event>()
+  for bond in before.bonds {
+    invariant every earlier in before.bonds {
+      ice.has_bond(earlier.pair)
+        or earlier.strain + @strain_added(before, earlier) >= breaking_strain
+    }
+
+    strain = bond.strain + @strain_added(before, bond)
+    if strain >= breaking_strain {
+      ice.snap(bond.pair, wet_after_crack)
+      happened.push(:cracked(bond.pair))
+    } else {
+      flexed = Bond { ..bond, strain: max(strain, 0) }
+      ice.replace_bond(flexed)
+      if flexed.is_strained() and not bond.is_strained() { happened.push(:strained(bond.pair)) }
+    }
+  }
+
+  happened
+}
+
+// Even a raft that's only just too stiff cracks before a whole swell has passed.
+fn Swell.strain_added(self, ice: Ice, bond: Bond) -> Int {
+  if not @is_running { return -easing }
+
+  raft = rafts.around(ice, bond.pair.low)
+  excess = raft.stiffness(ice) - @stiffness_limit()
+  if excess > 0 and crosses_middle(ice, raft, bond) { min(5 + excess, 15) } else { -easing }
+}
+
+fn crosses_middle(ice: Ice, raft: Raft, bond: Bond) -> Bool {
+  axis = long_axis(raft.plates.map(number => ice.plates[number].position))
+
+  // The extra centimeter keeps rounding from moving a plate at the very center from side to side.
+  middle = raft.center(ice).dot(axis) + 0.01
+  low = ice.plates[bond.pair.low].position.dot(axis)
+  high = ice.plates[bond.pair.high].position.dot(axis)
+  (low < middle) != (high < middle)
+}
+
+// Returns east or south, whichever way the positions spread further.
+fn long_axis(positions: [Vector]) -> Vector {
+  var least = positions[0], most = positions[0]
+  for position in positions {
+    least = least.min(position)
+    most = most.max(position)
+  }
+
+  if most.x - least.x >= most.y - least.y { vec2(1.0, 0.0) } else { vec2(0.0, 1.0) }
+}

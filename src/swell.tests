@@ -1,0 +1,57 @@
+import ./bonds { Pair }
+import ./building { grid, hard_grid }
+
+fn ride(edit ice: Ice, wavelength: Wavelength, seconds: Int = 20) -> List<Event> {
+  var happened = List<Event>()
+  for _ in 0..seconds {
+    happened += Swell { wavelength, is_running: true }.flex(edit ice)
+  }
+
+  happened
+}
+
+test "bonds harden for two minutes" {
+  var ice = grid(4)
+  for expected in [3, 6, 9, 9] {
+    expect rafts.around(ice, 1).stiffness(ice) == expected
+    for _ in 0..60 { ice.age_one_second() }
+  }
+}
+
+test "a swell is announced, runs and ends" {
+  var rng = random.new(1), swell = Swell { wavelength: 80 }, news = List<(Int, Text)>()
+  for second in 1..=150 {
+    if swell.run_one_second(edit rng) is some(event) { news.push((second, event.message())) }
+  }
+
+  expect news == [
+    (70, "Swell of 80 m comes in 30 s. It cracks rafts stiffer than 15."),
+    (100, "Swell of 80 m is running for 20 s. It cracks rafts stiffer than 15."),
+    (120, "The swell has passed."),
+  ]
+}
+
+test "a raft at the limit rides the swell, and longer waves crack it in the middle" {
+  var ice = hard_grid(6)
+  expect ride(edit ice, 80) == []
+  expect ride(edit ice, 85) == [:strained(Pair(3, 4)), :cracked(Pair(3, 4))]
+}
+
+test "a young raft rides waves that would crack an old one" {
+  var ice = grid(6)
+  expect ride(edit ice, 120) == []
+}
+
+test "a crack runs right across a wide raft" {
+  var ice = hard_grid(2, 4)
+  _ = ride(edit ice, 60)
+  expect rafts.all(ice).map(raft => raft.plates.sorted()) == [[1, 2, 3, 4], [5, 6, 7, 8]]
+}
+
+test "cutting a spare bond in time saves a raft, and its strain eases" {
+  var ice = hard_grid(2, 2)
+  expect ride(edit ice, 120, 10) == [:strained(Pair(1, 2)), :strained(Pair(3, 4))]
+  ice.snap(Pair(1, 3), 60)
+  expect ride(edit ice, 120) == []
+  expect rafts.all(ice).size == 1 and ice.bonds.all(bond => bond.strain == 0)
+}
