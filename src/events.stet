@@ -1,6 +1,7 @@
 // What happens in the bay that players may want to hear of.
 import ./bonds { Pair }
-import ./plates { Chips }
+import ./plates { Chips, Number }
+import ./seals { Kind }
 import ./swell { Swell }
 
 pub type Event =
@@ -10,12 +11,18 @@ pub type Event =
   | cracked(Pair)
   | swell_near(Swell)
   | swell_over
+  | arrived(Kind)
+  | boarded(Kind, Number)
+  | slid_off(Kind, Number)
+  | rested(Kind, Number)
+  | gave_up(Kind)
 
 // An event at a pair of plates is news only to those who share their rafts.
 pub fn Event.place(self) -> Pair? {
   match self {
     :froze(pair) | :knocked(pair, _) | :strained(pair) | :cracked(pair) => pair
     :swell_near(_) | :swell_over => none
+    :arrived(_) | :boarded(_, _) | :slid_off(_, _) | :rested(_, _) | :gave_up(_) => none
   }
 }
 
@@ -27,6 +34,12 @@ pub fn Event.message(self) -> Text {
     :cracked(pair) => "Crack! The swell breaks bond {pair.label()}."
     :swell_near(swell) => swell.forecast()
     :swell_over => "The swell has passed."
+    :arrived(kind) => "{kind.title} swims in. It needs {kind.room} m2 and weighs {kind.weight} kg."
+    :boarded(kind, number) => "{kind.title} hauls out on plate {number}."
+    :slid_off(kind, number) =>
+      "{kind.title} slides off plate {number}, with too little ice under it."
+    :rested(kind, number) => "{kind.title} leaves plate {number}, well rested."
+    :gave_up(kind) => "{kind.title} finds no raft, and swims away."
   }
 }
 

@@ -36,12 +36,15 @@ pub fn Game.leave(edit self, player: Str) { @players.remove(player) }
 pub fn Game.take_news(edit self, player: Str) -> Outbox { @players.take_news(player) }
 
 pub fn Game.run_one_second(edit self, edit tx: Tx) {
-  for event in @bay.run_one_second() { @announce(edit tx, event) }
+  @bay.run_one_second()
+  @spread_news(edit tx)
 }
 
-fn Game.announce(edit self, edit tx: Tx, event: Event) {
-  message = event.message()
-  for player in @audience(event) { @players.tell(edit tx, player, message) }
+fn Game.spread_news(edit self, edit tx: Tx) {
+  for event in @bay.take_events() {
+    message = event.message()
+    for player in @audience(event) { @players.tell(edit tx, player, message) }
+  }
 }
 
 fn Game.audience(self, event: Event) -> List<Text> {
@@ -51,7 +54,13 @@ fn Game.audience(self, event: Event) -> List<Text> {
 }
 
 // Makes a player's move, and returns what to tell them.
-pub fn Game.play(edit self, player: Str, move: Move) -> Text {
+pub fn Game.play(edit self, edit tx: Tx, player: Str, move: Move) -> Text {
+  reply = @apply(player, move)
+  @spread_news(edit tx)
+  reply
+}
+
+fn Game.apply(edit self, player: Str, move: Move) -> Text {
   match move {
     :start(position) => {
       if @bay.ice.plates.count((_, plate) => plate.owner == player) >= max_plates_each {

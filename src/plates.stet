@@ -23,6 +23,15 @@ pub data Plate {
 
 pub fn Plate.mass(self) -> Int { core_mass + @edge + @rim }
 
+// The square meters that a seal can lie on. A plate shrinks as it's rounded.
+pub fn Plate.room(self) -> Size {
+  if @edge > fresh_edge / 2 { 6 } else { 5 }
+}
+
+// The kilograms that it can carry. Ice floats a tenth of its own weight, and a rim adds far more
+// than that, since it keeps the water out as a boat's sides do.
+pub fn Plate.flotation(self) -> Size { @mass() / 10 + @rim }
+
 // Where the ice went that a knock took off.
 pub data Chips { to_rim: Int, to_slush: Int }
 

@@ -6,7 +6,7 @@ import ./plates { Number, Plate }
 import ./sea { Vector }
 
 // A lone plate is a raft of one.
-pub data Raft { plates: List<Number> }
+pub data Raft { plates: List<Number>, room: Size, flotation: Size }
 
 pub fn Raft.has(self, number: Number) -> Bool { @plates.has(number) }
 
@@ -33,10 +33,22 @@ fn Raft.mean_by_mass(self, ice: Ice, value: fn(Plate) -> Vector) -> Vector {
   total / F64(@mass(ice))
 }
 
+// The raft's room and flotation are those of its plates.
+spec fn is_measured(raft: Raft, ice: Ice) -> Bool {
+  raft.room == raft.plates.sum(number => ice.plates.get(number)?.room() else 0)
+    and raft.flotation == raft.plates.sum(number => ice.plates.get(number)?.flotation() else 0)
+}
+
 pub fn around(ice: Ice, number: Number) -> Raft {
   claim is_raft(result.plates, ice.bonds) and result.plates[0] == number
+  claim is_measured(result, ice)
 
-  Raft { plates: bonds.group_around(number, ice.bonds) }
+  group = bonds.group_around(number, ice.bonds)
+  Raft {
+    plates: group,
+    room: group.sum(member => ice.plates[member].room()),
+    flotation: group.sum(member => ice.plates[member].flotation()),
+  }
 }
 
 // No plate is in two of these rafts.
@@ -50,7 +62,7 @@ pub spec fn are_apart(rafts: [Raft]) -> Bool {
 
 // Returns the rafts in order of their lowest plates.
 pub fn all(ice: Ice) -> List<Raft> {
-  claim every raft in result { is_raft(raft.plates, ice.bonds) }
+  claim every raft in result { is_raft(raft.plates, ice.bonds) and is_measured(raft, ice) }
   claim every number, _ in ice.plates {
     any raft in result { raft.has(number) }
   }
@@ -59,7 +71,7 @@ pub fn all(ice: Ice) -> List<Raft> {
 
   var found = List<Raft>()
   for number in 1..plates.max_number + 1 {
-    invariant every raft in found { is_raft(raft.plates, ice.bonds) }
+    invariant every raft in found { is_raft(raft.plates, ice.bonds) and is_measured(raft, ice) }
     invariant every done, _ in ice.plates {
       done >= number or any raft in found { raft.has(done) }
     }

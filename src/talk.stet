@@ -72,7 +72,7 @@ fn admit(edit connection: listener.Connection) -> Player? {
 }
 
 fn play(player: Str, move: Move) -> Text {
-  shared_state.change(Shared, (game, _) => game.play(player, move)) catch refusal {
+  shared_state.change(Shared, (game, tx) => game.play(edit tx, player, move)) catch refusal {
     "? {refusal.message()}"
   }
 }
