@@ -5,7 +5,7 @@ import ./sea { Vector }
 
 pub const max_name_size = 16
 
-pub type Command = move(Move) | help | quit
+pub type Command = move(Move) | map | look(Number) | help | quit
 
 // A command that changes the bay.
 pub type Move = start(Vector) | nudge(Number, Aim, Strength) | cut(Number, Number) | melt(Number)
@@ -36,6 +36,8 @@ table Verb | usage: Str                         | purpose: Str {
   nudge    | "nudge PLATE AIM [soft|firm|hard]" | "push it; AIM is n, ne, e... or: to 4, to 4 5"
   cut      | "cut PLATE PLATE"                  | "break a bond, to make a raft less stiff"
   melt     | "melt PLATE"                       | "turn a plate back into slush"
+  map      | "map"                              | "show the bay (so does an empty line)"
+  look     | "look PLATE"                       | "show a plate and its raft's bonds"
   help     | "help"                             | "show this"
   quit     | "quit"                             | "leave the bay"
 }
@@ -55,6 +57,8 @@ pub fn parse(line: Str) -> Command? {
     ["start", x, y] => :move(:start(vec2(F64(try x.to_int()), F64(try y.to_int()))))
     ["cut", one, other] => :move(:cut(try parse_number(one), try parse_number(other)))
     ["melt", plate] => :move(:melt(try parse_number(plate)))
+    [] | ["map"] => :map
+    ["look", plate] => :look(try parse_number(plate))
     ["help"] => :help
     ["quit"] => :quit
     else => none

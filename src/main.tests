@@ -131,3 +131,13 @@ test "either owner can cut a bond, and nobody else" with scenarios {
     expect send("bo", "cut 1 2\n") == "? No bond joins those plates.\n"
   })
 }
+
+test "everyone sees a new plate on the map" with scenarios {
+  with_server(() => {
+    for name in ["ann", "bo"] { join(name) }
+    _ = send("ann", "start 18 11\n")
+    expect send("bo", each("map\n", "\r\n")).contains("Lone plates: 1\n")
+    expect send("bo", "look 1\n").starts_with("Plate 1 is ann's, at 18 11.\n")
+    expect send("bo", "look 2\n") == "? There is no plate 2.\n"
+  })
+}

@@ -23,9 +23,11 @@ pub data Plate {
 
 pub fn Plate.mass(self) -> Int { core_mass + @edge + @rim }
 
+pub fn Plate.is_jagged(self) -> Bool { @edge > fresh_edge / 2 }
+
 // The square meters that a seal can lie on. A plate shrinks as it's rounded.
 pub fn Plate.room(self) -> Size {
-  if @edge > fresh_edge / 2 { 6 } else { 5 }
+  if @is_jagged() { 6 } else { 5 }
 }
 
 // The kilograms that it can carry. Ice floats a tenth of its own weight, and a rim adds far more

@@ -3,7 +3,8 @@ import net
 import shared_state
 import tasks
 import server/listener
-import ./commands { Move }
+import ./chart
+import ./commands { Command }
 import ./game { Shared }
 import ./players
 
@@ -36,14 +37,14 @@ pub fn handle_connection(edit connection: listener.Connection) {
     if news.is_last { return }
 
     line = read_line_unless_news(edit connection, player.name) else continue
-    reply = match commands.parse(line) {
-      some(:move(move)) => play(player.name, move)
-      some(:help) => commands.help()
-      some(:quit) => return connection.send("Goodbye.\n")
-      none => "? {commands.hint(line)}"
+    command = commands.parse(line) else {
+      connection.send("? {commands.hint(line)}\n")
+      continue
     }
 
+    reply = answer(player.name, command) catch refusal { "? {refusal.message()}" }
     connection.send("{reply}\n")
+    if command is :quit { return }
   }
 }
 
@@ -71,9 +72,13 @@ fn admit(edit connection: listener.Connection) -> Player? {
   }
 }
 
-fn play(player: Str, move: Move) -> Text {
-  shared_state.change(Shared, (game, tx) => game.play(edit tx, player, move)) catch refusal {
-    "? {refusal.message()}"
+fn answer(player: Str, command: Command) -> Text {
+  match command {
+    :move(move) => shared_state.change(Shared, (game, tx) => game.play(edit tx, player, move))
+    :map => shared_state.read(Shared, game => chart.map(game.bay))
+    :look(number) => shared_state.read(Shared, game => chart.look(game.bay, number))
+    :help => commands.help()
+    :quit => "Goodbye."
   }
 }
 

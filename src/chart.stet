@@ -1,0 +1,151 @@
+// The bay's map: a picture that fits 80 columns, and a list of the rafts and seals below it.
+import vectors { vec2 }
+import ./bay { Bay }
+import ./plates { Number, Plate }
+import ./rafts { Raft }
+import ./refusals { Refusal }
+import ./sea { Vector }
+import ./seals
+
+// A character is about twice as tall as it's wide, and a row is a meter.
+const columns_per_meter = 2
+const columns = sea.width * columns_per_meter
+
+table Outline | top: Str | middle: Str | bottom: Str {
+  jagged      | `/\/\`   | `{    }`    | `\/\/`
+  worn        | `.^-.`   | `[    ]`    | `'-v'`
+  round       | `.--.`   | `(    )`    | `'--'`
+}
+
+fn outline_of(plate: Plate) -> Outline {
+  if plate.is_jagged() { :jagged } else if plate.edge > 0 { :worn } else { :round }
+}
+
+type Canvas { rows: List<List<u8>> = List.filled(sea.height, List.filled(columns, u8(' '))) }
+
+// Writes text centered on a position, or on the row above or below it.
+fn Canvas.write(edit self, center: Vector, text: Str, rows_down: Int = 0) {
+  row = center.y.floor().to_int_clamped(1, sea.height - 2) + rows_down
+  left = center.x * F64(columns_per_meter) - F64(text.size) / 2.0
+  column = left.round().to_int_clamped(0, columns - text.size)
+  for at, byte in text.bytes { @rows[row][column + at] = byte }
+}
+
+fn Canvas.framed(self) -> List<Text> {
+  ruler = List.filled_by(sea.width / 4 + 1, i => "{4 * i}".pad_end(4 * columns_per_meter))
+  shore = "  +{"-".repeat(columns)}+"
+  var lines: List<Text> = ["   {ruler.join("").trim_end()}", shore]
+  for y, row in @rows {
+    label = if y % 2 == 0 { "{y}" } else { "" }
+    lines.push("{label.pad_start(2)}|{row.utf8_lossy()}|")
+  }
+
+  lines + [shore]
+}
+
+pub fn map(bay: Bay) -> Text {
+  afloat = rafts.all(bay.ice)
+  joined = afloat.filter(raft => raft.plates.size > 1)
+  var lines = picture(bay, joined).framed()
+  for at, raft in joined { lines += describe_raft(bay, raft, "Raft {letter(at)}") }
+
+  lone = afloat.filter(raft => raft.plates.size == 1).map(raft => "{raft.plates[0]}")
+  if not lone.is_empty() { lines.push("Lone plates: {lone.join(" ")}") }
+  for seal in bay.seals.filter(seal => seal.plate is none) {
+    kind = seal.kind
+    lines.push(
+      "{kind.title} wants {kind.room} m2 for {kind.weight} kg, and waits {seal.seconds_left} s."
+    )
+  }
+
+  lines.push(bay.swell.forecast())
+  lines.push("Slush: {bay.ice.slush} kg.")
+  lines.join("\n")
+}
+
+// There's ice for at most 46 plates, so the rafts of two or more can't use up the alphabet.
+fn letter(index: Int) -> Str { "ABCDEFGHIJKLMNOPQRSTUVWXYZ"[index..index + 1] }
+
+// What matters most is drawn last, so that a neighbor's outline can't hide it.
+fn picture(bay: Bay, joined: [Raft]) -> Canvas {
+  var canvas = Canvas {}
+  canvas.draw_water(bay.swell.is_running)
+  for _, plate in bay.ice.plates {
+    outline = outline_of(plate)
+    canvas.write(plate.position, outline.top, -1)
+    canvas.write(plate.position, outline.middle)
+    canvas.write(plate.position, outline.bottom, 1)
+  }
+
+  for bond in bay.ice.bonds {
+    joint = bay.ice.plates[bond.pair.low].position.mix(bay.ice.plates[bond.pair.high].position, 0.5)
+    canvas.write(joint, if bond.is_strained() { "!!" } else { "##" })
+  }
+
+  for number, plate in bay.ice.plates {
+    raft = if joined.find_where(each => each.has(number)) is some(at) { letter(at) } else { "" }
+    seal = if bay.seals.any(each => each.plate == number) { "@" } else { "" }
+    canvas.write(plate.position, "{raft}{number}{seal}")
+  }
+
+  canvas
+}
+
+fn Canvas.draw_water(edit self, has_swell: Bool) {
+  for y in 1..sea.height by 4 {
+    for x in 3..sea.width by 6 {
+      spot = vec2(F64(x), F64(y))
+      @write(spot, if has_swell { "~~~~" } else { arrow(sea.current(spot)) })
+    }
+  }
+}
+
+fn arrow(flow: Vector) -> Str {
+  if flow.x.abs() > flow.y.abs() {
+    return if flow.x > 0.0 { ">" } else { "<" }
+  }
+
+  if flow.y > 0.0 { "v" } else { "^" }
+}
+
+fn describe_raft(bay: Bay, raft: Raft, title: Str) -> List<Text> {
+  room = "{seals.room_used(bay.seals, raft)}/{raft.room} m2"
+  load = "{seals.weight_on(bay.seals, raft)}/{raft.flotation} kg"
+  stiffness = raft.stiffness(bay.ice)
+  warning = if stiffness > bay.swell.stiffness_limit() { " (too stiff!)" } else { "" }
+  numbers = raft.plates.sorted().map(number => "{number}").join(" ")
+  var lines: List<Text> = [
+    "{title}: {room}, {load}, stiffness {stiffness}{warning}, plates {numbers}",
+  ]
+
+  for bond in raft.bonds(bay.ice) {
+    if bond.is_strained() {
+      lines.push("  ! Bond {bond.pair.label()} is strained to {bond.strain}%.")
+    }
+  }
+
+  for seal in bay.seals {
+    if seal.plate is some(number) and raft.has(number) {
+      lines.push("  @ {seal.kind.title} rests on plate {number} for {seal.seconds_left} s more.")
+    }
+  }
+
+  lines
+}
+
+// A closer look at one plate and its raft, with what a player needs to choose a bond to cut.
+pub fn look(bay: Bay, number: Number) -> Text {
+  plate = bay.ice.plates.get(number) else fail Refusal.no_such_plate(number)
+  raft = rafts.around(bay.ice, number)
+  var lines: List<Text> = [
+    "Plate {number} is {plate.owner}'s, at {plate.position.x.round()} {plate.position.y.round()}.",
+    "It's {outline_of(plate).name}, with {plate.edge} kg of rough edge and {plate.rim} kg of rim.",
+    "It has {plate.room()} m2 of room, and floats {plate.flotation()} kg.",
+  ]
+  if raft.plates.size > 1 { lines += describe_raft(bay, raft, "Its raft") }
+  for bond in raft.bonds(bay.ice) {
+    lines.push("  # Bond {bond.pair.label()} adds {bond.hardness()} to the stiffness.")
+  }
+
+  lines.join("\n")
+}
