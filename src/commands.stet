@@ -5,7 +5,7 @@ import ./sea { Vector }
 
 pub const max_name_size = 16
 
-pub type Command = move(Move) | map | look(Number) | help | quit
+pub type Command = move(Move) | map | look(Number) | who | help | quit
 
 // A command that changes the bay.
 pub type Move = start(Vector) | nudge(Number, Aim, Strength) | cut(Number, Number) | melt(Number)
@@ -38,6 +38,7 @@ table Verb | usage: Str                         | purpose: Str {
   melt     | "melt PLATE"                       | "turn a plate back into slush"
   map      | "map"                              | "show the bay (so does an empty line)"
   look     | "look PLATE"                       | "show a plate and its raft's bonds"
+  who      | "who"                              | "show the players, their points and plates"
   help     | "help"                             | "show this"
   quit     | "quit"                             | "leave the bay"
 }
@@ -59,6 +60,7 @@ pub fn parse(line: Str) -> Command? {
     ["melt", plate] => :move(:melt(try parse_number(plate)))
     [] | ["map"] => :map
     ["look", plate] => :look(try parse_number(plate))
+    ["who"] => :who
     ["help"] => :help
     ["quit"] => :quit
     else => none
@@ -90,6 +92,23 @@ pub fn hint(line: Str) -> Text {
   "Try: {verb.usage}"
 }
 
+const guide = """
+  Build rafts for seals. Each seal that rests for two minutes scores for
+  everyone with a plate in its raft. For a first raft, try:
+    start 14 11
+    start 19 11
+    nudge 1 to 2
+
+  A lone plate glides 5 m (soft), 10 m (firm) or 20 m (hard), slowing as it goes.
+  Gentle contacts freeze into bonds. Hard knocks chip edges into rims, and a
+  rimmed plate floats far more. Bonds harden with age, and the swell cracks a
+  raft that has grown too stiff, so cut the bonds that it can spare.
+
+  On the map: \{jagged} [worn] (round) plates, A1 is plate 1 in raft A,
+  ## bond, !! strained bond, @ seal, > current, ~~~~ swell.
+  """
+
 pub fn help() -> Text {
-  Verb.all.map(verb => "{verb.usage.pad_end(32)} {verb.purpose}").join("\n")
+  verbs = Verb.all.map(verb => "{verb.usage.pad_end(32)} {verb.purpose}")
+  "{guide}\n\n{verbs.join("\n")}"
 }

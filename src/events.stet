@@ -38,7 +38,8 @@ pub fn Event.message(self) -> Text {
     :boarded(kind, number) => "{kind.title} hauls out on plate {number}."
     :slid_off(kind, number) =>
       "{kind.title} slides off plate {number}, with too little ice under it."
-    :rested(kind, number) => "{kind.title} leaves plate {number}, well rested."
+    :rested(kind, number) =>
+      "{kind.title} leaves plate {number}, well rested. +{kind.points} to its hosts."
     :gave_up(kind) => "{kind.title} finds no raft, and swims away."
   }
 }

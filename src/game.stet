@@ -16,7 +16,11 @@ const max_plates_each = 12
 
 pub shared port Shared = SharedState<Game>
 
-pub type Game { pub readonly bay: Bay, pub readonly players: Players = Players() }
+pub type Game {
+  pub readonly bay: Bay,
+  pub readonly players: Players = Players(),
+  scores: Map<Text, Int> = Map(),
+}
 
 fn Game.visit_tables(edit self, edit visitor: Visitor) { @players.visit_tables(edit visitor) }
 
@@ -37,11 +41,21 @@ pub fn Game.take_news(edit self, player: Str) -> Outbox { @players.take_news(pla
 
 pub fn Game.run_one_second(edit self, edit tx: Tx) {
   @bay.run_one_second()
-  @spread_news(edit tx)
+  @handle_events(edit tx)
+
+  // Forgetting those who left nothing behind keeps the scores from growing without end.
+  owners = @bay.ice.plates.map((_, plate) => plate.owner)
+  @scores.retain((player, _) => @players.has(player) or owners.has(player))
 }
 
-fn Game.spread_news(edit self, edit tx: Tx) {
+fn Game.handle_events(edit self, edit tx: Tx) {
   for event in @bay.take_events() {
+    if event is :rested(kind, number) {
+      for host in rafts.around(@bay.ice, number).owners(@bay.ice) {
+        @scores.get_or_insert(host, 0) += kind.points
+      }
+    }
+
     message = event.message()
     for player in @audience(event) { @players.tell(edit tx, player, message) }
   }
@@ -53,17 +67,38 @@ fn Game.audience(self, event: Event) -> List<Text> {
   owners.union(rafts.around(@bay.ice, pair.high).owners(@bay.ice)).keys()
 }
 
+// Lists those who are in the bay, best first.
+pub fn Game.standings(self) -> Text {
+  ranked = @players.names().sorted().sorted_by(player => -@score(player))
+  lines = ranked.map(player => {
+    points = @score(player).with_noun("point", "points")
+    "{player}: {points}, {describe_plates(@plates_of(player))}"
+  })
+
+  lines.join("\n")
+}
+
+fn Game.score(self, player: Str) -> Int { @scores.get(player) else 0 }
+
+fn Game.plates_of(self, player: Str) -> List<Number> {
+  @bay.ice.plates.filter((_, plate) => plate.owner == player).keys().sorted()
+}
+
+fn describe_plates(numbers: [Number]) -> Text {
+  if numbers.is_empty() { "no plates" } else { "plates {numbers.map(each => "{each}").join(" ")}" }
+}
+
 // Makes a player's move, and returns what to tell them.
 pub fn Game.play(edit self, edit tx: Tx, player: Str, move: Move) -> Text {
   reply = @apply(player, move)
-  @spread_news(edit tx)
+  @handle_events(edit tx)
   reply
 }
 
 fn Game.apply(edit self, player: Str, move: Move) -> Text {
   match move {
     :start(position) => {
-      if @bay.ice.plates.count((_, plate) => plate.owner == player) >= max_plates_each {
+      if @plates_of(player).size >= max_plates_each {
         fail Refusal.too_many_plates(max_plates_each)
       }
 
@@ -97,6 +132,11 @@ fn Game.cut(edit self, player: Str, one: Number, other: Number) {
 }
 
 fn Game.melt(edit self, player: Str, number: Number) {
+  // Nobody melts the plate of another player who is in the bay.
+  claim every kept, plate in old @bay.ice.plates {
+    @bay.ice.plates.has(kept) or plate.owner == player or not @players.has(plate.owner)
+  }
+
   if @refusal_to_handle(player, number) is some(refusal) { fail refusal }
   @bay.melt(number)
 }

@@ -1,6 +1,6 @@
 // What players see, from the real main on a simulated network and clock.
 import tasks
-import server/scenarios { checkpoint, close, send_sigterm, write_bytes, write_bytes_until }
+import server/scenarios { checkpoint, close, send_sigterm, wait, write_bytes, write_bytes_until }
 
 fn with_server(scenario: fn()) {
   scenarios.run(main, settings: ["--listen", "127.0.0.1:8090", "--seed", "1"], scenario)
@@ -139,5 +139,27 @@ test "everyone sees a new plate on the map" with scenarios {
     expect send("bo", each("map\n", "\r\n")).contains("Lone plates: 1\n")
     expect send("bo", "look 1\n").starts_with("Plate 1 is ann's, at 18 11.\n")
     expect send("bo", "look 2\n") == "? There is no plate 2.\n"
+  })
+}
+
+test "a rested seal scores for all its hosts, who keep their points over a reconnect"
+    with scenarios {
+  with_server(() => {
+    for name in ["cy", "bo", "ann"] { join(name) }
+    _ = send("cy", "start 14 11\n")
+    _ = await_news("bo", "start 19 11\nnudge 2 to 1\n", "A fur seal hauls out on plate 1.", 3m)
+    _ = await_news("bo", "", "A fur seal leaves plate 1, well rested. +1 to its hosts.", 3m)
+
+    close("cy")
+    wait(3s)
+    join("cy")
+    expect send("cy", "who\n")
+      .contains("bo: 1 point, plates 2\ncy: 1 point, plates 1\nann: 0 points, no plates\n")
+
+    _ = send("cy", "melt 1\n")
+    close("cy")
+    wait(3s)
+    join("cy")
+    expect send("cy", "who\n").contains("cy: 0 points, no plates\n")
   })
 }

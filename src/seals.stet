@@ -10,12 +10,12 @@ const patience = 240
 const mean_time_between_arrivals = 15
 
 // Weight is in kilograms, and room in square meters.
-pub table Kind | title: Str         | weight: Int | room: Int {
-  fur          | "A fur seal"       | 100         | 8
-  ross         | "A Ross seal"      | 190         | 12
-  crabeater    | "A crabeater seal" | 280         | 15
-  weddell      | "A Weddell seal"   | 450         | 20
-  elephant     | "An elephant seal" | 1100        | 35
+pub table Kind | title: Str         | weight: Int | room: Int | points: Int {
+  fur          | "A fur seal"       | 100         | 8         | 1
+  ross         | "A Ross seal"      | 190         | 12        | 2
+  crabeater    | "A crabeater seal" | 280         | 15        | 3
+  weddell      | "A Weddell seal"   | 450         | 20        | 5
+  elephant     | "An elephant seal" | 1100        | 35        | 15
 }
 
 // `plate` is where it lies, or none while it swims. It leaves when `seconds_left` runs out.

@@ -77,6 +77,7 @@ fn answer(player: Str, command: Command) -> Text {
     :move(move) => shared_state.change(Shared, (game, tx) => game.play(edit tx, player, move))
     :map => shared_state.read(Shared, game => chart.map(game.bay))
     :look(number) => shared_state.read(Shared, game => chart.look(game.bay, number))
+    :who => shared_state.read(Shared, game => game.standings())
     :help => commands.help()
     :quit => "Goodbye."
   }
