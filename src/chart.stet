@@ -69,7 +69,7 @@ fn letter(index: Int) -> Str { "ABCDEFGHIJKLMNOPQRSTUVWXYZ"[index..index + 1] }
 // What matters most is drawn last, so that a neighbor's outline can't hide it.
 fn picture(bay: Bay, joined: [Raft]) -> Canvas {
   var canvas = Canvas {}
-  canvas.draw_water(bay.swell.is_running)
+  canvas.draw_water(bay)
   for _, plate in bay.ice.plates {
     outline = outline_of(plate)
     canvas.write(plate.position, outline.top, -1)
@@ -79,7 +79,7 @@ fn picture(bay: Bay, joined: [Raft]) -> Canvas {
 
   for bond in bay.ice.bonds {
     joint = bay.ice.plates[bond.pair.low].position.mix(bay.ice.plates[bond.pair.high].position, 0.5)
-    canvas.write(joint, if bond.is_strained() { "!!" } else { "##" })
+    canvas.write(joint, if bond.is_strained() { "!!" } else { "+" })
   }
 
   for number, plate in bay.ice.plates {
@@ -91,11 +91,16 @@ fn picture(bay: Bay, joined: [Raft]) -> Canvas {
   canvas
 }
 
-fn Canvas.draw_water(edit self, has_swell: Bool) {
+// Marks are left out near plates, where they would look like part of an outline.
+fn Canvas.draw_water(edit self, bay: Bay) {
   for y in 1..sea.height by 4 {
     for x in 3..sea.width by 6 {
       spot = vec2(F64(x), F64(y))
-      @write(spot, if has_swell { "~~~~" } else { arrow(sea.current(spot)) })
+      if bay.ice.plates.any((_, plate) => sea.distance(plate.position, spot) < plates.diameter) {
+        continue
+      }
+
+      @write(spot, if bay.swell.is_running { "~~~~" } else { arrow(sea.current(spot)) })
     }
   }
 }

@@ -8,7 +8,7 @@ test "plates are drawn with their outlines, rafts and bonds" {
   _ = ice.chip(3, 200)
   lines = map(Bay(1, ice)).lines().map(line => "{line}")
   expect lines[5].starts_with(`  |      /\/\  .^-.  .--. `)
-  expect lines[6].starts_with(` 4|     { A1 ## A2 ](  3 )`)
+  expect lines[6].starts_with(` 4|     { A1 }+ A2 ](  3 )`)
   expect lines[7].starts_with(`  |      \/\/  '-v'  '--' `)
   expect lines.has("Raft A: 0/11 m2, 0/185 kg, stiffness 1, plates 1 2")
   expect lines.has("Lone plates: 3")

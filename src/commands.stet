@@ -105,7 +105,8 @@ const guide = """
   raft that has grown too stiff, so cut the bonds that it can spare.
 
   On the map: \{jagged} [worn] (round) plates, A1 is plate 1 in raft A,
-  ## bond, !! strained bond, @ seal, > current, ~~~~ swell.
+  + bond, !! strained bond, @ seal, > current, ~~~~ swell. "8/12 m2, 100/140 kg"
+  is how much of a raft's room and flotation its seals take up.
   """
 
 pub fn help() -> Text {
