@@ -3,6 +3,7 @@
 ## Open questions
 - Should the bay outlive the server? The spec doesn't say, so nothing is saved, and a restart gives open water.
 - Should names have passwords? The spec has no accounts, so whoever gives a name that isn't in use is that player.
+- Should an idle player lose their plates? For now they don't, so four who stay connected with all the plates that they can get hold all the slush.
 
 ## Rules that must always hold
 1. No ice is ever lost or made. What a knock chips off becomes rim or slush.
@@ -12,3 +13,21 @@
 5. The swell cracks only rafts that are too stiff, and never a bond that wasn't first shown as strained.
 6. The map shows every raft, every strained bond and every seal.
 7. While I'm in the bay, nobody else can melt my plates.
+
+## Other rules
+- The bay is 36 m by 22 m, and has ice for 40 fresh plates. A player may have 12 plates.
+- A new plate needs a meter of open water from other plates, and takes the lowest free number.
+- The bay runs in real time, even when it's empty. The current is a slow clockwise gyre.
+- A raft moves as one piece and doesn't turn. The shore stops it without harm.
+- Nudges don't add up, and a larger raft moves more slowly.
+- A player can nudge any raft by a plate of their own, and cut any bond of such a plate.
+- Anyone may nudge, cut or melt the plates of a player who has left.
+- Points are kept while their player is in the bay or has a plate in it.
+- Plates of one raft freeze together across a gap of up to 0.7 m.
+- Two plates can't freeze together for 5 s after a knock, 20 s after a crack and 60 s after a cut.
+- A swell is announced 30 s ahead and runs for 20 s. Strain eases once a raft is supple or the sea is calm.
+- A seal takes the raft with the least spare room that will do, and swims away after four minutes without one. No seal arrives while one of its kind is looking.
+- If a raft can't carry its seals any more, those that came to the bay first keep their places. The others slide off, and their rests start over. So does a seal whose own plate is melted.
+- News of bonds and knocks goes to those with plates in the rafts concerned. News of seals and the swell goes to everyone.
+- Names are 1 to 16 letters or digits, and case doesn't matter in them or in commands.
+- The server holds 200 connections. It hangs up on a bad name, a minute's silence before a name, a line over 256 bytes, or 64 KB of news that it couldn't send.

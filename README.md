@@ -1,3 +1,41 @@
 # The Pancake Ice Nursery
 
-A game for any line-by-line TCP client. SPEC.md describes it.
+A game for any line-by-line TCP client. Everyone shares one freezing bay, where they start plates of ice, nudge them together into rafts, and try to keep those afloat through the swell while seals rest on them.
+
+    stet build
+    tmp/main --listen 127.0.0.1:9000
+
+Then connect, as with `nc 127.0.0.1 9000`, give a name, and type:
+
+    start 14 11
+    start 19 11
+    nudge 1 to 2
+
+In a few seconds the plates freeze into a raft that a fur seal will take. An empty line shows the map, and `help` has its key. Lines that begin with `*` are news, and those with `?` are refusals. `--seed 1` makes the server's dice repeatable.
+
+| Command | What it does |
+|-|-|
+| `start X Y` | Gathers slush into a plate, X meters east and Y meters south |
+| `nudge PLATE AIM [soft\|firm\|hard]` | Pushes a plate's raft. AIM is a compass point, `to 4`, or `to 4 5` for the notch between two plates |
+| `cut PLATE PLATE` | Breaks a bond |
+| `melt PLATE` | Turns a plate back into slush |
+| `map`, `look PLATE`, `who` | Show the bay, one plate and its raft, or the scores |
+| `help`, `quit` | |
+
+## How to play
+- **Knock, then join.** Plates that meet at up to 0.5 m/s freeze together. Faster ones chip, and half of the chips pile up as rim. A fresh plate has 6 m2 and floats 70 kg. Two hard knocks make it round, with 5 m2 and 160 kg.
+- **Stay supple.** A bond adds 1 to its raft's stiffness, 2 after a minute and 3 after two. A swell comes every two minutes, and the longer its waves, the less stiffness it allows. A raft that's too stiff strains across its middle (`!!` on the map) and cracks there, unless you cut bonds that it can spare.
+- **Host seals.** They run from a fur seal (8 m2, 100 kg, 1 point) to an elephant seal (35 m2, 1100 kg, 15 points). One that rests for two minutes scores for everyone with a plate in its raft.
+
+## What's proved
+- The slush and the plates always weigh the same in all, and what's chipped off an edge becomes rim or slush.
+- The plates of a raft are joined by chains of bonds, no bond leads out of it, and every plate is in exactly one raft.
+- After every move and every second, the seals on each raft fit within the room and the flotation of its plates. That seals do board a raft that fits, and stay on it, is only tested.
+- The swell breaks a bond only while it runs, if that bond was already strained and its raft is too stiff. That it does crack such rafts is only tested.
+- No collision both freezes and chips. Which of the two happens at what speed is only tested.
+- `melt` never removes the plate of another player who is in the bay.
+
+Motion, the map, scores, who may nudge and cut, and the protocol are only tested. Lookups and arithmetic are checked at run time, where a failure undoes that one move or second.
+
+## The code
+In src/, `sea`, `plates`, `bonds`, `ice` and `rafts` are what the bay is made of. `motion`, `swell` and `seals` are what happens in it, and `bay` runs them. `game` adds the players, `commands` and `chart` are what they type and see, and `talk` and `main` serve it.

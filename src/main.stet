@@ -1,4 +1,4 @@
-// nursery --listen HOST:PORT
+// nursery --listen HOST:PORT [--seed N]
 //
 // The Pancake Ice Nursery: one freezing bay, shared by everyone who connects.
 
@@ -12,7 +12,7 @@ import ./talk
 
 data Options is cli.Cli {
   listen: net.Address,  // where players connect
-  seed: u64?,           // gives the same weather and wildlife on every run
+  seed: u64?,           // makes the dice for the swell and the seals repeatable
 }
 
 // The exit code is 2 for a bad option, and 1 for any other failure.
