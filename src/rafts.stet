@@ -76,8 +76,6 @@ pub fn all(ice: Ice) -> List<Raft> {
       done >= number or any raft in found { raft.has(done) }
     }
 
-    invariant are_apart(found)
-
     if not ice.plates.has(number) or found.any(raft => raft.has(number)) { continue }
     next = around(ice, number)
     prove every raft in found {

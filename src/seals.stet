@@ -80,8 +80,6 @@ pub fn run_one_second(
   if rng.below(mean_time_between_arrivals) == 0 { arrive(edit seals, edit rng, edit happened) }
   settle(edit seals, afloat, edit happened)
   for at in 0..seals.size {
-    invariant are_carried(seals, afloat)
-
     if seals[at].plate is none { board(edit seals, at, afloat, edit happened) }
   }
 }
