@@ -40,7 +40,7 @@ pub data Chips { to_rim: Int, to_slush: Int }
 // Knocks up to `mass` off the edge. Half piles up as rim, and the rest falls in the water.
 pub fn Plate.chip(edit self, mass: Size) -> Chips {
   claim @edge == max(old @edge - mass, 0)
-  claim result.to_rim >= 0 and result.to_slush >= 0
+  claim 0 <= result.to_rim <= result.to_slush <= result.to_rim + 1
   claim result.to_rim + result.to_slush == old @edge - @edge
   claim @rim == old @rim + result.to_rim
 

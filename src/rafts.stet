@@ -64,7 +64,7 @@ pub spec fn are_apart(rafts: [Raft]) -> Bool {
 pub fn all(ice: Ice) -> List<Raft> {
   claim every raft in result { is_raft(raft.plates, ice.bonds) and is_measured(raft, ice) }
   claim every number, _ in ice.plates {
-    any raft in result { raft.has(number) }
+    any raft in result { raft.plates.has(number) }
   }
 
   claim are_apart(result)

@@ -31,11 +31,17 @@ pub fn weight_on(seals: [Seal], raft: Raft) -> Int {
   seals.sum(seal => if seal.is_on(raft) { seal.kind.weight } else { 0 })
 }
 
+// This is kept apart from `is_on`, so that a slip there can't also change what's claimed.
+spec fn lies_on(seal: Seal, raft: Raft) -> Bool {
+  seal.plate is some(number) and raft.plates.has(number)
+}
+
 // No raft has more seals on it than it has the room and the flotation for.
 pub spec fn are_carried(seals: [Seal], afloat: [Raft]) -> Bool {
   every raft in afloat {
-    seals.sum(seal => if seal.is_on(raft) { seal.kind.room } else { 0 }) <= raft.room
-      and seals.sum(seal => if seal.is_on(raft) { seal.kind.weight } else { 0 }) <= raft.flotation
+    seals.sum(seal => if lies_on(seal, raft) { seal.kind.room } else { 0 }) <= raft.room
+      and seals.sum(seal => if lies_on(seal, raft) { seal.kind.weight } else { 0 })
+        <= raft.flotation
   }
 }
 
