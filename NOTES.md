@@ -28,6 +28,7 @@
 - A swell is announced 30 s ahead and runs for 20 s. Strain eases once a raft is supple or the sea is calm.
 - A seal takes the raft with the least spare room that will do, and swims away after four minutes without one. No seal arrives while one of its kind is looking.
 - If a raft can't carry its seals any more, those that came to the bay first keep their places. The others slide off, and their rests start over. So does a seal whose own plate is melted.
+- On the map, a plate's label or a `!!` that would overlap another moves to the nearest free place. A `+` may be covered.
 - News of bonds and knocks goes to those with plates in the rafts concerned. News of seals and the swell goes to everyone.
 - Names are 1 to 16 letters or digits, and case doesn't matter in them or in commands.
 - The server holds 200 connections. It hangs up on a bad name, a minute's silence before a name, a line over 256 bytes, or 64 KB of news that it couldn't send.

@@ -1,7 +1,10 @@
 // Ready-made rafts for tests.
+import random { Rng }
 import vectors { vec2 }
+import ./bay { Bay }
 import ./bonds { Pair }
 import ./ice { Ice }
+import ./sea { Vector }
 
 // One raft of ann's, numbered along its rows, with each plate bonded to its neighbors.
 pub fn grid(columns: Int, rows: Int = 1) -> Ice {
@@ -27,4 +30,23 @@ pub fn hard_grid(columns: Int, rows: Int = 1) -> Ice {
 
 fn bond(edit ice: Ice, pair: Pair) {
   if not ice.has_bond(pair) { ice.freeze(pair) }
+}
+
+// A bay whose slush has all been made into plates of ann's.
+pub fn full_bay(seed: u64) -> Bay {
+  var bay = Bay(seed)
+  for i in 0..40 {
+    _ = bay.start("ann", vec2(F64(2 + i % 9 * 4), F64(2 + i / 9 * 4)))
+  }
+
+  bay
+}
+
+// Nudges a few plates toward a spot. Over time that jams them into rafts of every shape.
+pub fn herd(edit bay: Bay, edit rng: Rng, spot: Vector) {
+  for _ in 0..3 {
+    number = rng.choice(bay.ice.plates.keys()) else return
+    heading = (spot - bay.ice.plates[number].position).normalize_or_zero()
+    bay.nudge(number, heading, 1.6 * rng.float())
+  }
 }

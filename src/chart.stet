@@ -1,15 +1,13 @@
 // The bay's map: a picture that fits 80 columns, and a list of the rafts and seals below it.
 import vectors { vec2 }
 import ./bay { Bay }
+import ./bonds { Pair }
+import ./canvas { Canvas }
 import ./plates { Number, Plate }
 import ./rafts { Raft }
 import ./refusals { Refusal }
 import ./sea { Vector }
 import ./seals
-
-// A character is about twice as tall as it's wide, and a row is a meter.
-const columns_per_meter = 2
-const columns = sea.width * columns_per_meter
 
 table Outline | top: Str | middle: Str | bottom: Str {
   jagged      | `/\/\`   | `{    }`    | `\/\/`
@@ -19,28 +17,6 @@ table Outline | top: Str | middle: Str | bottom: Str {
 
 fn outline_of(plate: Plate) -> Outline {
   if plate.is_jagged() { :jagged } else if plate.edge > 0 { :worn } else { :round }
-}
-
-type Canvas { rows: List<List<u8>> = List.filled(sea.height, List.filled(columns, u8(' '))) }
-
-// Writes text centered on a position, or on the row above or below it.
-fn Canvas.write(edit self, center: Vector, text: Str, rows_down: Int = 0) {
-  row = center.y.floor().to_int_clamped(1, sea.height - 2) + rows_down
-  left = center.x * F64(columns_per_meter) - F64(text.size) / 2.0
-  column = left.round().to_int_clamped(0, columns - text.size)
-  for at, byte in text.bytes { @rows[row][column + at] = byte }
-}
-
-fn Canvas.framed(self) -> List<Text> {
-  ruler = List.filled_by(sea.width / 4 + 1, i => "{4 * i}".pad_end(4 * columns_per_meter))
-  shore = "  +{"-".repeat(columns)}+"
-  var lines: List<Text> = ["   {ruler.join("").trim_end()}", shore]
-  for y, row in @rows {
-    label = if y % 2 == 0 { "{y}" } else { "" }
-    lines.push("{label.pad_start(2)}|{row.utf8_lossy()}|")
-  }
-
-  lines + [shore]
 }
 
 pub fn map(bay: Bay) -> Text {
@@ -66,33 +42,41 @@ pub fn map(bay: Bay) -> Text {
 // There's ice for at most 46 plates, so the rafts of two or more can't use up the alphabet.
 fn letter(index: Int) -> Str { "ABCDEFGHIJKLMNOPQRSTUVWXYZ"[index..index + 1] }
 
-// What matters most is drawn last, so that a neighbor's outline can't hide it.
+// Labels and strained bonds are pinned, so that nothing can hide them.
 fn picture(bay: Bay, joined: [Raft]) -> Canvas {
-  var canvas = Canvas {}
-  canvas.draw_water(bay)
+  var drawn = Canvas()
+  draw_water(edit drawn, bay)
   for _, plate in bay.ice.plates {
     outline = outline_of(plate)
-    canvas.write(plate.position, outline.top, -1)
-    canvas.write(plate.position, outline.middle)
-    canvas.write(plate.position, outline.bottom, 1)
+    drawn.write(plate.position, outline.top, -1)
+    drawn.write(plate.position, outline.middle)
+    drawn.write(plate.position, outline.bottom, 1)
   }
 
   for bond in bay.ice.bonds {
-    joint = bay.ice.plates[bond.pair.low].position.mix(bay.ice.plates[bond.pair.high].position, 0.5)
-    canvas.write(joint, if bond.is_strained() { "!!" } else { "+" })
+    if not bond.is_strained() { drawn.write(joint(bay, bond.pair), "+") }
   }
 
-  for number, plate in bay.ice.plates {
-    raft = if joined.find_where(each => each.has(number)) is some(at) { letter(at) } else { "" }
-    seal = if bay.seals.any(each => each.plate == number) { "@" } else { "" }
-    canvas.write(plate.position, "{raft}{number}{seal}")
+  for number, plate in bay.ice.plates { drawn.pin(plate.position, label(bay, joined, number)) }
+  for bond in bay.ice.bonds {
+    if bond.is_strained() { drawn.pin(joint(bay, bond.pair), "!!") }
   }
 
-  canvas
+  drawn
+}
+
+fn joint(bay: Bay, pair: Pair) -> Vector {
+  bay.ice.plates[pair.low].position.mix(bay.ice.plates[pair.high].position, 0.5)
+}
+
+fn label(bay: Bay, joined: [Raft], number: Number) -> Text {
+  raft = if joined.find_where(each => each.has(number)) is some(at) { letter(at) } else { "" }
+  seal = if bay.seals.any(each => each.plate == number) { "@" } else { "" }
+  "{raft}{number}{seal}"
 }
 
 // Marks are left out near plates, where they would look like part of an outline.
-fn Canvas.draw_water(edit self, bay: Bay) {
+fn draw_water(edit drawn: Canvas, bay: Bay) {
   for y in 1..sea.height by 4 {
     for x in 3..sea.width by 6 {
       spot = vec2(F64(x), F64(y))
@@ -100,7 +84,7 @@ fn Canvas.draw_water(edit self, bay: Bay) {
         continue
       }
 
-      @write(spot, if bay.swell.is_running { "~~~~" } else { arrow(sea.current(spot)) })
+      drawn.write(spot, if bay.swell.is_running { "~~~~" } else { arrow(sea.current(spot)) })
     }
   }
 }

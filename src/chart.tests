@@ -1,4 +1,5 @@
-import ./bonds { Pair }
+import random
+import ./bonds { Bond, Pair }
 import ./building { grid, hard_grid }
 
 test "plates are drawn with their outlines, rafts and bonds" {
@@ -21,30 +22,84 @@ test "plates in the corners are drawn whole" {
   expect [`/\/\`, `{  1 }`, `\/\/`].all(part => map(bay).contains(part))
 }
 
+// Expects every raft, strained bond and seal both in the picture and in the list below it.
+// Returns the picture.
+fn checked_picture(bay: Bay) -> Text {
+  lines = map(bay).lines().map(line => "{line}\n")
+  drawn = lines[2..24].join("")
+  below = lines[25..].join("")
+  entries = below.split_text("Raft ").list()[1..]
+  for at, raft in rafts.all(bay.ice).filter(raft => raft.plates.size > 1) {
+    expect entries[at].contains("plates {raft.plates.sorted().map(n => "{n}").join(" ")}\n")
+    expect raft.plates.all(number => drawn.contains("{letter(at)}{number}"))
+    for bond in raft.bonds(bay.ice) {
+      expect entries[at].contains("! Bond {bond.pair.label()} ") == bond.is_strained()
+    }
+
+    expect entries[at].count("@") == bay.seals.count(seal => seal.is_on(raft))
+  }
+
+  strained = bay.ice.bonds.filter(bond => bond.is_strained())
+  for bond in strained {
+    joint = (bay.ice.plates[bond.pair.low].position + bay.ice.plates[bond.pair.high].position) / 2.0
+    expect surroundings(drawn, joint).contains("!!")
+  }
+
+  expect drawn.count("!!") == strained.size and drawn.count("!") == 2 * strained.size
+  expect drawn.count("@") == bay.seals.count(seal => seal.plate is not none)
+  expect below.count(" wants ") == bay.seals.count(seal => seal.plate is none)
+  drawn
+}
+
+// The three rows of six characters around a spot. A row begins after three of the frame's.
+fn surroundings(drawn: Str, spot: Vector) -> Text {
+  row = spot.y.to_int_clamped()
+  column = 3 + (2.0 * spot.x).round().to_int_clamped()
+  drawn.lines()[row - 1..row + 2].map(line => line[column - 3..column + 3]).join("\n")
+}
+
 test "every raft, strained bond and seal is on the map, all through a swell" {
   var bay = Bay(u64(each(1..4)), hard_grid(6, 3)), strains = 0, rests = 0
   for _ in 0..130 {
     bay.run_one_second()
-    (drawn, below) = map(bay).cut_text("+\nRaft ")
-    entries = (below else "").split_text("Raft ").list()
-    for at, raft in rafts.all(bay.ice).filter(raft => raft.plates.size > 1) {
-      expect entries[at].contains("plates {raft.plates.sorted().map(n => "{n}").join(" ")}\n")
-      expect raft.plates.all(number => drawn.contains("{letter(at)}{number}"))
-      for bond in raft.bonds(bay.ice) {
-        expect entries[at].contains("! Bond {bond.pair.label()} ") == bond.is_strained()
-      }
-
-      expect entries[at].count("@") == bay.seals.count(seal => seal.is_on(raft))
-    }
-
-    expect drawn.count("!!") == bay.ice.bonds.count(bond => bond.is_strained())
-    expect drawn.count("@") == bay.seals.count(seal => seal.plate is not none)
-    expect (below else "").count(" wants ") == bay.seals.count(seal => seal.plate is none)
+    drawn = checked_picture(bay)
     strains += drawn.count("!!")
     rests += drawn.count("@")
   }
 
   expect strains > 0 and rests > 0
+}
+
+test "no mark hides another in crowded play" {
+  set_time_limit(120s)
+  seed = u64(each(0..12))
+  var bay = building.full_bay(seed), rng = random.new(seed), strains = 0, rests = 0
+  spot = vec2(36.0 * rng.float(), 22.0 * rng.float())
+  for _ in 0..360 {
+    building.herd(edit bay, edit rng, spot)
+    bay.run_one_second()
+    if not bay.swell.is_running { continue }
+    drawn = checked_picture(bay)
+    strains += drawn.count("!!")
+    rests += drawn.count("@")
+  }
+
+  expect strains > 0 and rests > 0
+}
+
+test "a strained bond is drawn whole beside a long label, at any slant" {
+  var ice = grid(6, 2)
+  for number in 1..=10 { ice.melt(number) }
+  angle = F64(each(0..24) * 15).to_radians()
+  ice.shift([12], vec2(2.8 * angle.cos() - 3.0, 2.8 * angle.sin()))
+  ice.shift([11, 12], vec2(F64(each(0..5)) / 10.0, 0.5))
+  ice.replace_bond(Bond { pair: Pair(11, 12), strain: 90 })
+
+  // With this seed, a fur seal boards in the first second.
+  var bay = Bay(40, ice)
+  bay.run_one_second()
+  drawn = checked_picture(bay)
+  expect drawn.contains("A11@") and drawn.contains("!!")
 }
 
 test "a look gives a plate's ice and its raft's bonds" {

@@ -1,0 +1,102 @@
+// The grid of characters on which the bay's picture is drawn.
+import vectors { vec2 }
+import ./sea { Vector }
+
+// A character is about twice as tall as it's wide, and a row is a meter.
+const columns_per_meter = 2
+const columns = sea.width * columns_per_meter
+
+// Some text, and where it begins.
+pub data Mark { text: Text, row: Size, column: Size }
+
+// Centers text on a position, as nearly as the grid allows.
+fn Mark.new(center: Vector, text: Str) -> Mark {
+  left = center.x * F64(columns_per_meter) - F64(text.size) / 2.0
+  Mark {
+    text,
+    row: center.y.floor().to_int_clamped(1, sea.height - 2),
+    column: left.round().to_int_clamped(0, columns - text.size),
+  }
+}
+
+fn Mark.end(self) -> Int { @column + @text.size }
+
+fn Mark.center(self) -> Vector {
+  vec2(F64(@column + @end()) / F64(2 * columns_per_meter), F64(@row) + 0.5)
+}
+
+fn Mark.overlaps(self, other: Mark) -> Bool {
+  @row == other.row and @column < other.end() and other.column < @end()
+}
+
+pub type Canvas {
+  rows: List<List<u8>> = List.filled(sea.height, List.filled(columns, u8(' '))),
+  pub readonly pinned: List<Mark> = [],
+}
+
+pub fn Canvas.new() -> Canvas { Canvas {} }
+
+// Writes text that may be covered later, centered on a position or on the row above or below it.
+pub fn Canvas.write(edit self, center: Vector, text: Str, rows_down: Int = 0) {
+  mark = Mark(center, text)
+  overwrite(edit @rows[mark.row + rows_down], mark.column, text)
+}
+
+// Writes text that has to stay whole, as near to a position as other such text allows.
+pub fn Canvas.pin(edit self, center: Vector, text: Str) {
+  mark = @nearest_free(center, text)
+  overwrite(edit @rows[mark.row], mark.column, text)
+  @pinned.push(mark)
+}
+
+fn Canvas.nearest_free(self, center: Vector, text: Str) -> Mark {
+  centered = Mark(center, text)
+  if @is_free(centered) { return centered }
+
+  var free = List<Mark>()
+  for row in 0..sea.height {
+    for column in 0..columns - text.size + 1 {
+      mark = Mark { text, row, column }
+      if @is_free(mark) { free.push(mark) }
+    }
+  }
+
+  free.min_by(mark => sea.distance(mark.center(), center))
+    else panic("labels and strained bonds take up only a small part of the map")
+}
+
+fn Canvas.is_free(self, mark: Mark) -> Bool { not @pinned.any(other => other.overlaps(mark)) }
+
+fn overwrite(edit row: List<u8>, column: Size, text: Str) {
+  for at, byte in text.bytes { row[column + at] = byte }
+}
+
+pub fn Canvas.framed(self) -> List<Text> {
+  ruler = List.filled_by(sea.width / 4 + 1, i => "{4 * i}".pad_end(4 * columns_per_meter))
+  shore = "  +{"-".repeat(columns)}+"
+  var lines: List<Text> = ["   {ruler.join("").trim_end()}", shore]
+  for y, row in @rows {
+    label = if y % 2 == 0 { "{y}" } else { "" }
+    lines.push("{label.pad_start(2)}|{row.utf8_lossy()}|")
+  }
+
+  lines + [shore]
+}
+
+test "pinned text moves to the nearest free place" {
+  var canvas = Canvas()
+  canvas.pin(vec2(2.0, 3.5), "C26@")
+  canvas.pin(vec2(3.1, 3.5), "!!")
+  canvas.pin(vec2(2.0, 3.9), "A1")
+  expect canvas.rows[3].starts_with("  C26@!! ")
+  expect canvas.rows[4].starts_with("   A1 ")
+}
+
+test "a full bay's labels stay whole, even if all are pinned to one spot" {
+  var canvas = Canvas()
+  spot = vec2(each(0.0, 18.0, 36.0), each(0.0, 22.0))
+  for number in 10..56 { canvas.pin(spot, "A{number}@") }
+
+  drawn = canvas.framed().join("\n")
+  for number in 10..56 { expect drawn.count("A{number}@") == 1 }
+}
