@@ -32,7 +32,7 @@ In a few seconds the plates freeze into a raft that a fur seal will take. An emp
 - The plates of a raft are joined by chains of bonds, no bond leads out of it, and every plate is in exactly one raft.
 - After every move and every second, the seals on each raft fit within the room and the flotation of its plates. That seals do board a raft that fits, and stay on it, is only tested.
 - The swell breaks a bond only while it runs, if that bond was already strained and its raft is too stiff. That it does crack such rafts is only tested.
-- No collision both freezes and chips. Which of the two happens at what speed is only tested.
+- When two rafts collide at up to 0.5 m/s, nothing is chipped, and they freeze unless their plates are still wet. Any faster, they don't freeze, and just the two plates that met lose some edge, if they have any. Working out who touches, and how fast, is only tested.
 - `melt` never removes the plate of another player who is in the bay.
 
 Motion, the map, scores, who may nudge and cut, and the protocol are only tested. Lookups and arithmetic are checked at run time, where a failure undoes that one move or second.

@@ -26,6 +26,15 @@ pub type Ice {
     every other in @bonds { one.pair != other.pair or one == other }
   }
 
+// The plates differ in nothing but their positions and velocities.
+pub spec fn have_only_moved(before: Map<Number, Plate>, after: Map<Number, Plate>) -> Bool {
+  every number: Number {
+    after.get(number)?.owner == before.get(number)?.owner
+      and after.get(number)?.edge == before.get(number)?.edge
+      and after.get(number)?.rim == before.get(number)?.rim
+  }
+}
+
 pub fn Ice.new() -> Ice { Ice {} }
 
 // Gathers slush into a new plate, which takes the lowest free number.
@@ -93,10 +102,14 @@ pub fn Ice.chip(edit self, number: Number, mass: Size) -> Chips {
 }
 
 pub fn Ice.shift(edit self, numbers: [Number], offset: Vector) {
+  claim have_only_moved(old @plates, @plates)
+
   for number in numbers { @plates[number].position += offset }
 }
 
 pub fn Ice.set_velocity(edit self, numbers: [Number], velocity: Vector) {
+  claim have_only_moved(old @plates, @plates)
+
   for number in numbers { @plates[number].velocity = velocity }
 }
 

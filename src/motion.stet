@@ -2,7 +2,7 @@
 import vectors { vec2 }
 import ./bonds { Pair }
 import ./events { Event }
-import ./ice { Ice }
+import ./ice { Ice, have_only_moved }
 import ./plates { Chips, Number }
 import ./rafts { Raft }
 import ./sea { Vector }
@@ -16,9 +16,10 @@ const wet_after_knock = 5         // seconds
 
 type Contact = gentle | knock(chipped_mass: Size)
 
+// Even the lightest knock chips something, and none can chip more than a whole edge.
 fn contact_at(speed: F64) -> Contact {
   if speed <= gentle_speed { return :gentle }
-  :knock(10 * ((speed * 7.0).round().to_int() else panic("speeds are finite")))
+  :knock(10 * (speed * 7.0).round().to_int_clamped(1, plates.fresh_edge / 10))
 }
 
 // Sets the speed through the water of a plate's raft, so nudges don't add up. A larger raft is
@@ -54,6 +55,8 @@ fn drift(edit ice: Ice, raft: Raft) {
 
 // Moves a raft by as much of `wanted` as the shore allows, and returns that.
 fn slide(edit ice: Ice, raft: Raft, wanted: Vector) -> Vector {
+  claim have_only_moved(old ice.plates, ice.plates)
+
   var offset = wanted
   for number in raft.plates {
     position = ice.plates[number].position
@@ -88,13 +91,42 @@ fn meet(edit ice: Ice, pair: Pair) -> Event? {
 // Two rafts that touch at a pair of plates. `normal` points from the low plate to the high one.
 data Collision { pair: Pair, low: Raft, high: Raft, normal: Vector, overlap: F64 }
 
+fn Collision.approach(self, ice: Ice) -> Vector { @low.velocity(ice) - @high.velocity(ice) }
+
+spec fn edge_of(ice: Ice, number: Number) -> Int { ice.plates.get(number)?.edge else 0 }
+
+spec fn chips_nothing(before: Ice, after: Ice) -> Bool {
+  every number: Number { edge_of(after, number) == edge_of(before, number) }
+}
+
+// Each plate of the pair has lost some of its edge, if it had any, and no other plate has.
+spec fn chips_just(pair: Pair, before: Ice, after: Ice) -> Bool {
+  every number: Number {
+    (edge_of(after, number) < edge_of(before, number))
+      == (pair.has(number) and edge_of(before, number) > 0)
+  }
+}
+
 fn collide(edit ice: Ice, collision: Collision) -> Event? {
   proved require not ice.has_bond(collision.pair)
+  spec speed = collision.approach(old ice).length()
+  spec is_closing = collision.approach(old ice).dot(collision.normal) > 0.0
 
   // No collision both freezes and chips.
   claim ice.bonds == old ice.bonds or ice.slush == old ice.slush
 
+  // A gentle contact never chips, and a hard knock never freezes.
+  claim if speed <= 0.5 { chips_nothing(old ice, ice) } else { ice.bonds == old ice.bonds }
+
+  // A gentle contact does freeze, unless its plates are wet, and a hard knock does chip.
+  claim if is_closing and speed <= 0.5 {
+    ice.has_bond(collision.pair) != (old ice).is_wet(collision.pair)
+  }
+
+  claim if is_closing and speed > 0.5 { chips_just(collision.pair, old ice, ice) }
+
   Collision { pair, low, high, normal, overlap } = collision
+  approach = collision.approach(ice)
 
   // The lighter raft gives way more.
   low_share = F64(high.mass(ice)) / F64(low.mass(ice) + high.mass(ice))
@@ -103,7 +135,6 @@ fn collide(edit ice: Ice, collision: Collision) -> Event? {
   _ = slide(edit ice, low, low_recoil * overlap)
   _ = slide(edit ice, high, high_recoil * overlap)
 
-  approach = low.velocity(ice) - high.velocity(ice)
   closing_speed = approach.dot(normal)
   if closing_speed <= 0.0 { return none }
 
@@ -126,6 +157,8 @@ fn freeze_if_dry(edit ice: Ice, pair: Pair) -> Event? {
 }
 
 fn knock(edit ice: Ice, pair: Pair, mass: Size) -> Event {
+  claim if mass > 0 { chips_just(pair, old ice, ice) }
+
   low = ice.chip(pair.low, mass)
   high = ice.chip(pair.high, mass)
   ice.splash(pair, wet_after_knock)

@@ -18,6 +18,7 @@ fn run(edit ice: Ice, seconds: Int) -> List<Event> {
 expect contact_at(0.5) == :gentle
 expect contact_at(0.51) == :knock(40)
 expect contact_at(1.5) == :knock(110)
+expect contact_at(each(3.0, 1e300, F64.infinity())) == :knock(200)
 
 test "the current carries plates clockwise" {
   var ice = plates_at([(18, 3), (33, 11), (18, 19)])
@@ -45,6 +46,24 @@ test "a hard knock chips both plates into rim and slush, and doesn't freeze" {
   expect run(edit ice, 15) == [:knocked(Pair(1, 2), Chips { to_rim: 100, to_slush: 100 })]
   expect ice.plates.all((_, plate) => plate.edge == 100 and plate.rim == 50)
   expect ice.slush == 26_700
+}
+
+test "what counts is the speed between two plates, and not their speed over the ground" {
+  (low, high, should_freeze) = each((1.5, 1.2, true), (0.3, -0.3, false), (0.2, -0.2, true))
+  var ice = plates_at([(15, 11), (19, 11)])
+  ice.shift([1], east)
+  ice.set_velocity([1], east * low)
+  ice.set_velocity([2], east * high)
+  _ = run(edit ice, 1)
+  expect ice.has_bond(Pair(1, 2)) == should_freeze
+  expect ice.plates.all((_, plate) => (plate.edge == 200) == should_freeze)
+}
+
+test "plates at the very same spot part" {
+  var ice = plates_at([(14, 11), (18, 11)])
+  ice.shift([1], east * 4.0)
+  expect meet(edit ice, Pair(1, 2)) is not some(:knocked(_, _))
+  expect sea.distance(ice.plates[1].position, ice.plates[2].position) == 3.0
 }
 
 test "a fast glancing blow is a knock" {

@@ -7,7 +7,7 @@ pub const diameter = 2.0 * radius
 pub const max_number = 99  // A plate's number has to fit on the map.
 
 const core_mass = 500
-const fresh_edge = 200
+pub const fresh_edge = 200
 pub const fresh_mass = core_mass + fresh_edge
 
 pub type Number = Int where 1 <= it <= max_number
