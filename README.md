@@ -31,11 +31,12 @@ In a few seconds the plates freeze into a raft that a fur seal will take. An emp
 - The slush and the plates always weigh the same in all, and what's chipped off an edge becomes rim or slush.
 - The plates of a raft are joined by chains of bonds, no bond leads out of it, and every plate is in exactly one raft.
 - After every move and every second, the seals on each raft fit within the room and the flotation of its plates. That seals do board a raft that fits, and stay on it, is only tested.
-- The swell breaks a bond only while it runs, if that bond was already strained and its raft is too stiff. That it does crack such rafts is only tested.
+- A second breaks a bond only while the swell runs, if that bond was already strained and its raft is too stiff. That it does crack such rafts is only tested.
 - When two rafts collide at up to 0.5 m/s, nothing is chipped, and they freeze unless their plates are still wet. Any faster, they don't freeze, and just the two plates that met lose some edge, if they have any. Working out who touches, and how fast, is only tested.
-- `melt` never removes the plate of another player who is in the bay.
+- No plate ever changes hands, and only `melt` removes one. No move breaks a bond but the one that it cuts, or those of the plate that it melts.
+- While you're in the bay, nobody else can melt or nudge your plate, or cut a bond between two of yours. You can always melt your own.
 
-Motion, the map, scores, who may nudge and cut, and the protocol are only tested. Lookups and arithmetic are checked at run time, where a failure undoes that one move or second.
+Motion, the map, scores and the protocol are only tested. Lookups and arithmetic are checked at run time, where a failure undoes that one move or second.
 
 ## The code
 In src/, `sea`, `plates`, `bonds`, `ice` and `rafts` are what the bay is made of. `motion`, `swell` and `seals` are what happens in it, and `bay` runs them. `game` adds the players, `commands` and `chart` are what they type and see, and `talk` and `main` serve it.

@@ -2,7 +2,7 @@
 import random { Rng }
 import ./bonds { Pair }
 import ./events { Event }
-import ./ice { Ice }
+import ./ice { Ice, adds_plate, has_same_plates, keeps_bonds, removes_bond, removes_plate }
 import ./motion
 import ./plates { Number }
 import ./rafts
@@ -23,6 +23,24 @@ pub type Bay {
   // No raft is ever overloaded. So each change to the ice ends by settling the seals.
   claim if rafts.all(@ice) returns afloat { seals.are_carried(@seals, afloat) }
 
+  claim every method except [start, melt] { has_same_plates(old @ice, @ice) }
+  claim every method except [cut, melt, run_one_second] { keeps_bonds(old @ice, @ice) }
+
+// A bond that's gone after a second was strained before it began, when the map could show that.
+// Its raft is judged with any bonds that froze in that second.
+pub spec fn cracks_fairly(before: Bay, after: Bay) -> Bool {
+  every bond in before.ice.bonds {
+    after.ice.has_bond(bond.pair) or before.swell.may_crack(drifted(before.ice), bond)
+  }
+}
+
+// The ice as the next second's swell will find it. Only claims use this.
+fn drifted(ice: Ice) -> Ice {
+  var later = copy ice
+  _ = motion.run_one_second(edit later)
+  later
+}
+
 pub fn Bay.new(seed: u64, take ice: Ice = Ice()) -> Bay {
   var rng = random.new(seed)
   swell = Swell(edit rng)
@@ -30,6 +48,12 @@ pub fn Bay.new(seed: u64, take ice: Ice = Ice()) -> Bay {
 }
 
 pub fn Bay.start(edit self, owner: Str, position: Vector) -> Number {
+  claim if fails {
+    has_same_plates(old @ice, @ice)
+  } else {
+    adds_plate(old @ice, @ice, result, owner)
+  }
+
   number = @ice.start(owner, position)
   seals.settle(edit @seals, rafts.all(@ice), edit @happened)
   number
@@ -41,16 +65,22 @@ pub fn Bay.nudge(edit self, number: Number, heading: Vector, speed: F64) {
 }
 
 pub fn Bay.cut(edit self, pair: Pair) {
+  claim removes_bond(old @ice, @ice, pair)
+
   @ice.snap(pair, wet_after_cut)
   seals.settle(edit @seals, rafts.all(@ice), edit @happened)
 }
 
 pub fn Bay.melt(edit self, number: Number) {
+  claim removes_plate(old @ice, @ice, number)
+
   @ice.melt(number)
   seals.settle(edit @seals, rafts.all(@ice), edit @happened)
 }
 
 pub fn Bay.run_one_second(edit self) {
+  claim cracks_fairly(old self, self)
+
   @happened += motion.run_one_second(edit @ice)
   @happened += @swell.flex(edit @ice)
   if @swell.run_one_second(edit @rng) is some(event) { @happened.push(event) }

@@ -1,11 +1,11 @@
 // The state that all connections share: the bay, who is in it, and what each of them may do.
 import shared_state { SharedState, Tx, Visitor }
 import vectors { vec2 }
-import ./bay { Bay, wet_after_cut }
+import ./bay { Bay, cracks_fairly, wet_after_cut }
 import ./bonds { Pair }
 import ./commands { Aim, Move }
 import ./events { Event }
-import ./ice { Ice }
+import ./ice { Ice, has_same_plates, keeps_bonds }
 import ./plates { Number }
 import ./players { Outbox, Players }
 import ./rafts
@@ -21,6 +21,38 @@ pub type Game {
   pub readonly players: Players = Players(),
   scores: Map<Text, Int> = Map(),
 }
+  // Only a move can take a plate away, and only a move or the swell can break a bond.
+  claim every pub method except [play] { has_same_plates(old @bay.ice, @bay.ice) }
+  claim every pub method except [play, run_one_second] { keeps_bonds(old @bay.ice, @bay.ice) }
+
+  // A player is in the bay until they leave.
+  claim every pub method except [leave] { players.all_stay(old @players, @players) }
+
+// This is kept apart from `refusal_to_handle`, so that a slip there can't change what's claimed.
+spec fn Game.may_handle(self, player: Str, number: Number) -> Bool {
+  @bay.ice.owner_of(number) is some(owner) and (owner == player or not @players.has(owner))
+}
+
+// Every plate stays with its owner, unless the move melts it and the player may do that.
+spec fn respects_plates(before: Game, after: Ice, player: Str, move: Move) -> Bool {
+  every number, _ in before.bay.ice.plates {
+    after.owner_of(number) == before.bay.ice.owner_of(number)
+      or move == :melt(number) and before.may_handle(player, number)
+  }
+}
+
+// Every bond stays, unless the move cuts it or melts one of its plates, and the player may do that.
+spec fn respects_bonds(before: Game, after: Ice, player: Str, move: Move) -> Bool {
+  every bond in before.bay.ice.bonds {
+    after.has_bond(bond.pair) or match move {
+      :cut(one, other) => bond.pair.low == min(one, other)
+        and bond.pair.high == max(one, other)
+        and (before.may_handle(player, one) or before.may_handle(player, other))
+      :melt(number) => bond.pair.has(number) and before.may_handle(player, number)
+      :start(_) | :nudge(_, _, _) => false
+    }
+  }
+}
 
 fn Game.visit_tables(edit self, edit visitor: Visitor) { @players.visit_tables(edit visitor) }
 
@@ -35,11 +67,19 @@ pub fn Game.join(edit self, player: Str) -> Bool {
   true
 }
 
-pub fn Game.leave(edit self, player: Str) { @players.remove(player) }
+pub fn Game.leave(edit self, player: Str) {
+  claim every name: Text {
+    @players.has(name) == (name != player and (old @players).has(name))
+  }
+
+  @players.remove(player)
+}
 
 pub fn Game.take_news(edit self, player: Str) -> Outbox { @players.take_news(player) }
 
 pub fn Game.run_one_second(edit self, edit tx: Tx) {
+  claim cracks_fairly(old @bay, @bay)
+
   @bay.run_one_second()
   @handle_events(edit tx)
 
@@ -49,6 +89,8 @@ pub fn Game.run_one_second(edit self, edit tx: Tx) {
 }
 
 fn Game.handle_events(edit self, edit tx: Tx) {
+  claim identical(@bay.ice, old @bay.ice) and players.all_stay(old @players, @players)
+
   for event in @bay.take_events() {
     if event is :rested(kind, number) {
       for host in rafts.around(@bay.ice, number).owners(@bay.ice) {
@@ -90,12 +132,24 @@ fn describe_plates(numbers: [Number]) -> Text {
 
 // Makes a player's move, and returns what to tell them.
 pub fn Game.play(edit self, edit tx: Tx, player: Str, move: Move) -> Text {
+  claim respects_plates(old self, @bay.ice, player, move)
+  claim respects_bonds(old self, @bay.ice, player, move)
+  claim if move is :nudge(number, _, _) and succeeds { (old self).may_handle(player, number) }
+
+  // Whoever may melt a plate can do so.
+  claim if move is :melt(number) and (old self).may_handle(player, number) {
+    succeeds and not @bay.ice.plates.has(number)
+  }
+
   reply = @apply(player, move)
   @handle_events(edit tx)
   reply
 }
 
 fn Game.apply(edit self, player: Str, move: Move) -> Text {
+  claim respects_plates(old self, @bay.ice, player, move)
+  claim respects_bonds(old self, @bay.ice, player, move)
+
   match move {
     :start(position) => {
       if @plates_of(player).size >= max_plates_each {

@@ -26,6 +26,41 @@ pub type Ice {
     every other in @bonds { one.pair != other.pair or one == other }
   }
 
+  // Plates come and go only by `start` and `melt`, and bonds break only by `melt` and `snap`.
+  claim every method except [start, melt] { has_same_plates(old self, self) }
+  claim every method except [melt, snap] { keeps_bonds(old self, self) }
+
+// This is none if there's no such plate.
+pub spec fn Ice.owner_of(self, number: Number) -> Text? { @plates.get(number)?.owner }
+
+// No plate has come, gone or changed hands.
+pub spec fn has_same_plates(before: Ice, after: Ice) -> Bool {
+  every number: Number { after.owner_of(number) == before.owner_of(number) }
+}
+
+pub spec fn adds_plate(before: Ice, after: Ice, added: Number, owner: Str) -> Bool {
+  not before.plates.has(added) and after.owner_of(added) == owner and every number: Number {
+    number == added or after.owner_of(number) == before.owner_of(number)
+  }
+}
+
+// One plate is gone, and the other plates and the bonds between them are left.
+pub spec fn removes_plate(before: Ice, after: Ice, gone: Number) -> Bool {
+  not after.plates.has(gone)
+    and every number: Number {
+      number == gone or after.owner_of(number) == before.owner_of(number)
+    }
+    and every bond in before.bonds { bond.pair.has(gone) or after.has_bond(bond.pair) }
+}
+
+pub spec fn removes_bond(before: Ice, after: Ice, gone: Pair) -> Bool {
+  every bond in before.bonds { after.has_bond(bond.pair) == (bond.pair != gone) }
+}
+
+pub spec fn keeps_bonds(before: Ice, after: Ice) -> Bool {
+  every bond in before.bonds { after.has_bond(bond.pair) }
+}
+
 // The plates differ in nothing but their positions and velocities.
 pub spec fn have_only_moved(before: Map<Number, Plate>, after: Map<Number, Plate>) -> Bool {
   every number: Number {
@@ -39,6 +74,12 @@ pub fn Ice.new() -> Ice { Ice {} }
 
 // Gathers slush into a new plate, which takes the lowest free number.
 pub fn Ice.start(edit self, owner: Str, position: Vector) -> Number {
+  claim if fails {
+    has_same_plates(old self, self)
+  } else {
+    adds_plate(old self, self, result, owner)
+  }
+
   if plates.off_the_shore(position) != position { fail Refusal.too_near_shore }
   for number, plate in @plates {
     if sea.distance(plate.position, position) < plates.diameter + starting_gap {
@@ -66,6 +107,7 @@ fn Ice.free_number(self) -> Number {
 // Turns a plate back into slush.
 pub fn Ice.melt(edit self, number: Number) {
   require @plates.has(number)
+  claim removes_plate(old self, self, number)
 
   @slush += @plates[number].mass()
   @plates.swap_remove(number)
@@ -84,6 +126,8 @@ pub fn Ice.freeze(edit self, pair: Pair) {
 
 // Breaks a bond, and keeps its plates from freezing together again for a while.
 pub fn Ice.snap(edit self, pair: Pair, wet_seconds: Int) {
+  claim removes_bond(old self, self, pair)
+
   @bonds.retain(bond => bond.pair != pair)
   @splash(pair, wet_seconds)
 }

@@ -59,6 +59,26 @@ test "a player's plates are theirs until they leave" with scenarios {
   })
 }
 
+test "someone who is refused my name and hangs up doesn't put me out of the bay" with scenarios {
+  with_server(() => {
+    for name in ["ann", "bo"] { join(name) }
+    _ = send("ann", "start 5 5\n")
+    expect send("impostor", each("ann\n", " ANN \n")).contains("Pick another")
+    close("impostor")
+    _ = receive("bo")
+    expect send("bo", "melt 1\n").contains("? Plate 1 belongs to ann.\n")
+  })
+}
+
+test "of those who melt a plate at once, only its owner does" with scenarios {
+  with_server(() => {
+    for i in 0..3 { join("p{i}") }
+    _ = send("p1", "start 5 5\n")
+    replies = simulate(only: [], () => tasks.map_index(3, i => send("p{i}", "melt 1\n")))
+    expect replies.map(reply => reply.contains("Plate 1 melts")) == [false, true, false]
+  })
+}
+
 test "one player can't take all the slush" with scenarios {
   with_server(() => {
     join("ann")

@@ -2,7 +2,7 @@
 import vectors { vec2 }
 import ./bonds { Pair }
 import ./events { Event }
-import ./ice { Ice, have_only_moved }
+import ./ice { Ice, has_same_plates, have_only_moved }
 import ./plates { Chips, Number }
 import ./rafts { Raft }
 import ./sea { Vector }
@@ -30,14 +30,36 @@ pub fn nudge(edit ice: Ice, number: Number, heading: Vector, speed: F64) {
   ice.set_velocity(raft.plates, sea.current(raft.center(ice)) + push)
 }
 
+// Every plate keeps its owner, and every bond keeps its strain. New bonds are listed last.
+pub spec fn breaks_nothing(before: Ice, after: Ice) -> Bool {
+  has_same_plates(before, after)
+    and before.bonds.size <= after.bonds.size
+    and every at, bond in before.bonds {
+      after.bonds[at].pair == bond.pair and after.bonds[at].strain == bond.strain
+    }
+}
+
 pub fn run_one_second(edit ice: Ice) -> List<Event> {
+  claim breaks_nothing(old ice, ice)
+
   var happened = List<Event>()
   numbers = ice.plates.keys().sorted()
   ice.age_one_second()
   for _ in 0..steps_per_second {
-    for raft in rafts.all(ice) { drift(edit ice, raft) }
+    invariant breaks_nothing(old ice, ice)
+
+    for raft in rafts.all(ice) {
+      invariant breaks_nothing(old ice, ice)
+
+      drift(edit ice, raft)
+    }
+
     for at, one in numbers {
+      invariant breaks_nothing(old ice, ice)
+
       for other in numbers[at + 1..] {
+        invariant breaks_nothing(old ice, ice)
+
         if meet(edit ice, Pair(one, other)) is some(event) { happened.push(event) }
       }
     }
@@ -47,6 +69,8 @@ pub fn run_one_second(edit ice: Ice) -> List<Event> {
 }
 
 fn drift(edit ice: Ice, raft: Raft) {
+  claim breaks_nothing(old ice, ice)
+
   current = sea.current(raft.center(ice))
   velocity = current + (raft.velocity(ice) - current) * speed_kept_per_step
   moved = slide(edit ice, raft, velocity / F64(steps_per_second))
@@ -69,6 +93,8 @@ fn slide(edit ice: Ice, raft: Raft, wanted: Vector) -> Vector {
 
 // Freezes or knocks two plates, if they're close enough.
 fn meet(edit ice: Ice, pair: Pair) -> Event? {
+  claim breaks_nothing(old ice, ice)
+
   between = ice.plates[pair.high].position - ice.plates[pair.low].position
   gap = between.length() - plates.diameter
   if gap > bridged_gap or ice.has_bond(pair) { return none }
@@ -111,6 +137,7 @@ fn collide(edit ice: Ice, collision: Collision) -> Event? {
   proved require not ice.has_bond(collision.pair)
   spec speed = collision.approach(old ice).length()
   spec is_closing = collision.approach(old ice).dot(collision.normal) > 0.0
+  claim breaks_nothing(old ice, ice)
 
   // No collision both freezes and chips.
   claim ice.bonds == old ice.bonds or ice.slush == old ice.slush

@@ -10,6 +10,11 @@ const news_added = tasks.Notify.new()
 pub data Outbox { text: Text = "", is_last: Bool = false }
 
 pub type Players { outboxes: Table<Text, Outbox> = Table() }
+  claim every method except [remove, visit_tables] { all_stay(old self, self) }
+
+pub spec fn all_stay(before: Players, after: Players) -> Bool {
+  every name: Text { after.has(name) or not before.has(name) }
+}
 
 pub fn Players.new() -> Players { Players {} }
 

@@ -4,7 +4,7 @@ import random { Rng }
 import vectors { vec2 }
 import ./bonds { Bond, breaking_strain }
 import ./events { Event }
-import ./ice { Ice }
+import ./ice { Ice, has_same_plates }
 import ./rafts { Raft }
 import ./sea { Vector }
 
@@ -47,20 +47,23 @@ pub fn Swell.run_one_second(edit self, edit rng: Rng) -> Event? {
   if @is_running or @seconds_left == warning_time { :swell_near(self) } else { none }
 }
 
+// A bond breaks only in a running swell, if it was already strained and its raft is too stiff.
+pub spec fn Swell.may_crack(self, ice: Ice, bond: Bond) -> Bool {
+  @is_running
+    and bond.is_strained()
+    and rafts.around(ice, bond.pair.low).stiffness(ice) > @stiffness_limit()
+}
+
 // Strains or eases every bond for a second, and breaks those that can take no more.
 pub fn Swell.flex(self, edit ice: Ice) -> List<Event> {
-  // A bond breaks only in a running swell, if it was already strained and its raft is too stiff.
-  claim every bond in old ice.bonds {
-    ice.has_bond(bond.pair)
-      or @is_running
-        and bond.is_strained()
-        and rafts.around(old ice, bond.pair.low).stiffness(old ice) > @stiffness_limit()
-  }
+  claim every bond in old ice.bonds { ice.has_bond(bond.pair) or @may_crack(old ice, bond) }
+  claim has_same_plates(old ice, ice)
 
   // Every bond is judged by the rafts as they were, so that a crack runs right across at once.
   before = copy ice
   var happened = List<Event>()
   for bond in before.bonds {
+    invariant has_same_plates(before, ice)
     invariant every earlier in before.bonds {
       ice.has_bond(earlier.pair)
         or earlier.strain + @strain_added(before, earlier) >= breaking_strain
