@@ -30,7 +30,8 @@ In a few seconds the plates freeze into a raft that a fur seal will take. An emp
 ## What's proved
 - The slush and the plates always weigh the same in all, and what's chipped off an edge becomes rim or slush.
 - The plates of a raft are joined by chains of bonds, no bond leads out of it, and every plate is in exactly one raft.
-- After every move and every second, the seals on each raft fit within the room and the flotation of its plates. That seals do board a raft that fits, and stay on it, is only tested.
+- After every move and every second, the seals on each raft fit within the room and the flotation of its plates. Each lies on a plate of its own, which is still there.
+- No second ends with a seal in the water that some raft could take. While a raft can carry all its seals, each stays on its plate until its rest is over.
 - A second breaks a bond only while the swell runs, if that bond was already strained and its raft is too stiff. That it does crack such rafts is only tested.
 - When two rafts collide at up to 0.5 m/s, nothing is chipped, and they freeze unless their plates are still wet. Any faster, they don't freeze, and just the two plates that met lose some edge, if they have any. Working out who touches, and how fast, is only tested.
 - No plate ever changes hands, and only `melt` removes one. No move breaks a bond but the one that it cuts, or those of the plate that it melts.

@@ -23,6 +23,17 @@ pub type Bay {
   // No raft is ever overloaded. So each change to the ice ends by settling the seals.
   claim if rafts.all(@ice) returns afloat { seals.are_carried(@seals, afloat) }
 
+  // Each seal that isn't swimming has a plate of its own, which is still there.
+  claim every seal in @seals {
+    if seal.plate is some(number) { @ice.plates.has(number) }
+  }
+  claim seals.lie_apart(@seals)
+
+  // No move tips a seal off a raft that can still carry its seals.
+  claim every method except [run_one_second] {
+    seals.rest_on(old @seals, @seals, rafts.all(@ice), 0)
+  }
+
   claim every method except [start, melt] { has_same_plates(old @ice, @ice) }
   claim every method except [cut, melt, run_one_second] { keeps_bonds(old @ice, @ice) }
 
@@ -80,6 +91,8 @@ pub fn Bay.melt(edit self, number: Number) {
 
 pub fn Bay.run_one_second(edit self) {
   claim cracks_fairly(old self, self)
+  claim seals.rest_on(old @seals, @seals, rafts.all(@ice), 1)
+  claim seals.are_served(@seals, rafts.all(@ice))
 
   @happened += motion.run_one_second(edit @ice)
   @happened += @swell.flex(edit @ice)

@@ -51,6 +51,14 @@ test "a seal stays on a piece that can still carry it" {
   expect bay.seals[0].plate == 1
 }
 
+test "a seal whose own plate melts starts its rest over on what's left" {
+  var bay = bay_with(:fur, grid(3))
+  _ = bay.run(10)
+  bay.melt(1)
+  expect bay.take_events() == [:slid_off(:fur, 1)]
+  expect bay.run(1).has(:boarded(:fur, 2)) and bay.seals[0].seconds_left == 120
+}
+
 test "the rules hold through five minutes of random play" {
   seed = u64(each(0..12))
   var bay = Bay(seed), rng = random.new(seed), boardings = 0

@@ -39,9 +39,14 @@ spec fn is_measured(raft: Raft, ice: Ice) -> Bool {
     and raft.flotation == raft.plates.sum(number => ice.plates.get(number)?.flotation() else 0)
 }
 
+pub spec fn Raft.is_in(self, ice: Ice) -> Bool {
+  every number in @plates { ice.plates.has(number) }
+}
+
 pub fn around(ice: Ice, number: Number) -> Raft {
+  require ice.plates.has(number)
   claim is_raft(result.plates, ice.bonds) and result.plates[0] == number
-  claim is_measured(result, ice)
+  claim is_measured(result, ice) and result.is_in(ice)
 
   group = bonds.group_around(number, ice.bonds)
   Raft {
@@ -63,6 +68,7 @@ pub spec fn are_apart(rafts: [Raft]) -> Bool {
 // Returns the rafts in order of their lowest plates.
 pub fn all(ice: Ice) -> List<Raft> {
   claim every raft in result { is_raft(raft.plates, ice.bonds) and is_measured(raft, ice) }
+  claim every raft in result { raft.is_in(ice) }
   claim every number, _ in ice.plates {
     any raft in result { raft.plates.has(number) }
   }

@@ -25,3 +25,21 @@ test "the seals that are aboard count against a newcomer" {
 test "a small seal leaves the large raft for a large one" {
   expect places([:fur, :elephant], [raft(1, 35, 1120), raft(11, 12, 140)]) == [11, 1]
 }
+
+test "on a raft that has shrunk, the first to come keep their places, and other rests start over" {
+  var seals: List<Seal> = [
+    Seal { kind: :ross, plate: 3, seconds_left: 50 },
+    Seal { kind: :weddell, plate: 1, seconds_left: 5 },
+    Seal { kind: :fur, plate: 2, seconds_left: 70 },
+  ]
+  var happened = List<Event>()
+  settle(edit seals, [raft(1, 30, 500)], edit happened)
+  expect seals.map(seal => (seal.plate, seal.seconds_left)) == [(3, 50), (none, 240), (2, 70)]
+  expect happened == [:slid_off(:weddell, 1)]
+}
+
+test "one seal of each kind comes looking, and no more" {
+  var seals = List<Seal>(), rng = random.new(1), happened = List<Event>()
+  for _ in 0..20 { arrive(edit seals, edit rng, edit happened) }
+  expect Kind.all.all(kind => seals.count(seal => seal.kind == kind) == 1)
+}
