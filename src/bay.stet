@@ -1,4 +1,8 @@
 // The bay as a whole. It knows nothing of connections, and its only time is `run_one_second`.
+//
+// A second that panics is undone, so it would panic again each time and stop the bay for good.
+must not panic
+
 import random { Rng }
 import ./bonds { Pair }
 import ./events { Event }
@@ -71,6 +75,8 @@ pub fn Bay.start(edit self, owner: Str, position: Vector) -> Number {
 }
 
 pub fn Bay.nudge(edit self, number: Number, heading: Vector, speed: F64) {
+  require @ice.plates.has(number)
+
   motion.nudge(edit @ice, number, heading, speed)
   seals.settle(edit @seals, rafts.all(@ice), edit @happened)
 }
@@ -83,6 +89,7 @@ pub fn Bay.cut(edit self, pair: Pair) {
 }
 
 pub fn Bay.melt(edit self, number: Number) {
+  require @ice.plates.has(number)
   claim removes_plate(old @ice, @ice, number)
 
   @ice.melt(number)
@@ -93,6 +100,7 @@ pub fn Bay.run_one_second(edit self) {
   claim cracks_fairly(old self, self)
   claim seals.rest_on(old @seals, @seals, rafts.all(@ice), 1)
   claim seals.are_served(@seals, rafts.all(@ice))
+  claim terminates
 
   @happened += motion.run_one_second(edit @ice)
   @happened += @swell.flex(edit @ice)

@@ -16,12 +16,16 @@ pub fn Pair.label(self) -> Text { "{@low}-{@high}" }
 pub const breaking_strain = 100
 const visible_strain = 25
 const seconds_per_hardening = 60
+const fully_hard_age = 2 * seconds_per_hardening
 
+pub type Age = Int where 0 <= it <= fully_hard_age
 pub type Strain = Int where 0 <= it < breaking_strain
-pub data Bond { pair: Pair, age: Size = 0, strain: Strain = 0 }
+pub data Bond { pair: Pair, age: Age = 0, strain: Strain = 0 }
 
 // What a bond adds to its raft's stiffness.
-pub fn Bond.hardness(self) -> Int { min(1 + @age / seconds_per_hardening, 3) }
+pub fn Bond.hardness(self) -> Int { 1 + @age / seconds_per_hardening }
+
+pub fn Bond.one_second_older(self) -> Bond { Bond { ..self, age: min(@age + 1, fully_hard_age) } }
 
 pub fn Bond.is_strained(self) -> Bool { @strain >= visible_strain }
 
@@ -57,14 +61,18 @@ pub spec fn is_raft(group: [Number], bonds: [Bond]) -> Bool {
 // Returns a plate and all the plates that bonds join to it.
 pub fn group_around(number: Number, bonds: [Bond]) -> List<Number> {
   claim is_raft(result, bonds) and result[0] == number
+  claim result.size <= plates.max_number
 
   var group: List<Number> = [number]
   loop {
     invariant is_joined(group, bonds) and has_no_repeats(group) and group[0] == number
+    invariant group.size <= plates.max_number
+    decreases plates.max_number - group.size
 
     way_out = bonds.first_where(bond => group.has(bond.pair.low) != group.has(bond.pair.high))
       else return group
     group.push(if group.has(way_out.pair.low) { way_out.pair.high } else { way_out.pair.low })
+    proof pigeonhole_in_range(group, member => member, 1, plates.max_number + 1)
   }
 }
 

@@ -33,6 +33,10 @@ pub type Ice {
 // This is none if there's no such plate.
 pub spec fn Ice.owner_of(self, number: Number) -> Text? { @plates.get(number)?.owner }
 
+pub spec fn Ice.has_plates(self, pair: Pair) -> Bool {
+  @plates.has(pair.low) and @plates.has(pair.high)
+}
+
 // No plate has come, gone or changed hands.
 pub spec fn has_same_plates(before: Ice, after: Ice) -> Bool {
   every number: Number { after.owner_of(number) == before.owner_of(number) }
@@ -97,10 +101,17 @@ pub fn Ice.start(edit self, owner: Str, position: Vector) -> Number {
 fn Ice.free_number(self) -> Number {
   claim not @plates.has(result)
 
-  for number in 1..=plates.max_number {
+  for number in 1..plates.max_number + 1 {
+    invariant every used in 1..number { @plates.has(used) }
+
     if not @plates.has(number) { return number }
   }
 
+  proof pigeonhole(
+    range_list(1, plates.max_number + 1),
+    number => number,
+    @plates.keys().map(number => Int(number)),
+  )
   panic("the slush runs out before the numbers do")
 }
 
@@ -146,12 +157,14 @@ pub fn Ice.chip(edit self, number: Number, mass: Size) -> Chips {
 }
 
 pub fn Ice.shift(edit self, numbers: [Number], offset: Vector) {
+  proved require every number in numbers { @plates.has(number) }
   claim have_only_moved(old @plates, @plates)
 
   for number in numbers { @plates[number].position += offset }
 }
 
 pub fn Ice.set_velocity(edit self, numbers: [Number], velocity: Vector) {
+  proved require every number in numbers { @plates.has(number) }
   claim have_only_moved(old @plates, @plates)
 
   for number in numbers { @plates[number].velocity = velocity }
@@ -165,7 +178,11 @@ pub fn Ice.splash(edit self, pair: Pair, seconds: Int) {
 }
 
 pub fn Ice.age_one_second(edit self) {
-  @bonds = @bonds.map(bond => Bond { ..bond, age: bond.age + 1 })
-  for pair in @wet.keys() { @wet[pair] -= 1 }
-  @wet.retain((_, seconds) => seconds > 0)
+  @bonds = @bonds.map(bond => bond.one_second_older())
+  var still_wet = Map<Pair, Int>()
+  for pair, seconds in @wet {
+    if seconds > 1 { still_wet[pair] = seconds - 1 }
+  }
+
+  @wet = still_wet
 }

@@ -25,6 +25,8 @@ fn contact_at(speed: F64) -> Contact {
 // Sets the speed through the water of a plate's raft, so nudges don't add up. A larger raft is
 // harder to move. `heading` has a length of 1, or 0 to stop it.
 pub fn nudge(edit ice: Ice, number: Number, heading: Vector, speed: F64) {
+  require ice.plates.has(number)
+
   raft = rafts.around(ice, number)
   push = heading * (speed / F64(raft.plates.size).sqrt())
   ice.set_velocity(raft.plates, sea.current(raft.center(ice)) + push)
@@ -69,6 +71,7 @@ pub fn run_one_second(edit ice: Ice) -> List<Event> {
 }
 
 fn drift(edit ice: Ice, raft: Raft) {
+  proved require raft.is_in(ice)
   claim breaks_nothing(old ice, ice)
 
   current = sea.current(raft.center(ice))
@@ -79,6 +82,7 @@ fn drift(edit ice: Ice, raft: Raft) {
 
 // Moves a raft by as much of `wanted` as the shore allows, and returns that.
 fn slide(edit ice: Ice, raft: Raft, wanted: Vector) -> Vector {
+  proved require raft.is_in(ice)
   claim have_only_moved(old ice.plates, ice.plates)
 
   var offset = wanted
@@ -93,6 +97,7 @@ fn slide(edit ice: Ice, raft: Raft, wanted: Vector) -> Vector {
 
 // Freezes or knocks two plates, if they're close enough.
 fn meet(edit ice: Ice, pair: Pair) -> Event? {
+  proved require ice.has_plates(pair)
   claim breaks_nothing(old ice, ice)
 
   between = ice.plates[pair.high].position - ice.plates[pair.low].position
@@ -117,7 +122,11 @@ fn meet(edit ice: Ice, pair: Pair) -> Event? {
 // Two rafts that touch at a pair of plates. `normal` points from the low plate to the high one.
 data Collision { pair: Pair, low: Raft, high: Raft, normal: Vector, overlap: F64 }
 
-fn Collision.approach(self, ice: Ice) -> Vector { @low.velocity(ice) - @high.velocity(ice) }
+fn Collision.approach(self, ice: Ice) -> Vector {
+  proved require @low.is_in(ice), @high.is_in(ice)
+
+  @low.velocity(ice) - @high.velocity(ice)
+}
 
 spec fn edge_of(ice: Ice, number: Number) -> Int { ice.plates.get(number)?.edge else 0 }
 
@@ -134,7 +143,8 @@ spec fn chips_just(pair: Pair, before: Ice, after: Ice) -> Bool {
 }
 
 fn collide(edit ice: Ice, collision: Collision) -> Event? {
-  proved require not ice.has_bond(collision.pair)
+  proved require ice.has_plates(collision.pair), not ice.has_bond(collision.pair)
+  proved require collision.low.is_in(ice), collision.high.is_in(ice)
   spec speed = collision.approach(old ice).length()
   spec is_closing = collision.approach(old ice).dot(collision.normal) > 0.0
   claim breaks_nothing(old ice, ice)
@@ -176,6 +186,7 @@ fn collide(edit ice: Ice, collision: Collision) -> Event? {
 }
 
 fn freeze_if_dry(edit ice: Ice, pair: Pair) -> Event? {
+  proved require ice.has_plates(pair)
   proved require not ice.has_bond(pair)
 
   if ice.is_wet(pair) { return none }
@@ -184,6 +195,7 @@ fn freeze_if_dry(edit ice: Ice, pair: Pair) -> Event? {
 }
 
 fn knock(edit ice: Ice, pair: Pair, mass: Size) -> Event {
+  proved require ice.has_plates(pair)
   claim if mass > 0 { chips_just(pair, old ice, ice) }
 
   low = ice.chip(pair.low, mass)

@@ -5,6 +5,7 @@ import ./sea { Vector }
 pub const radius = 1.5
 pub const diameter = 2.0 * radius
 pub const max_number = 99  // A plate's number has to fit on the map.
+pub const max_room = 6
 
 const core_mass = 500
 pub const fresh_edge = 200
@@ -27,7 +28,7 @@ pub fn Plate.is_jagged(self) -> Bool { @edge > fresh_edge / 2 }
 
 // The square meters that a seal can lie on. A plate shrinks as it's rounded.
 pub fn Plate.room(self) -> Size {
-  if @is_jagged() { 6 } else { 5 }
+  if @is_jagged() { max_room } else { 5 }
 }
 
 // The kilograms that it can carry. Ice floats a tenth of its own weight, and a rim adds far more
@@ -35,7 +36,7 @@ pub fn Plate.room(self) -> Size {
 pub fn Plate.flotation(self) -> Size { @mass() / 10 + @rim }
 
 // Where the ice went that a knock took off.
-pub data Chips { to_rim: Int, to_slush: Int }
+pub data Chips { to_rim: EdgeMass, to_slush: EdgeMass }
 
 // Knocks up to `mass` off the edge. Half piles up as rim, and the rest falls in the water.
 pub fn Plate.chip(edit self, mass: Size) -> Chips {

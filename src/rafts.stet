@@ -11,6 +11,8 @@ pub data Raft { plates: List<Number>, room: Size, flotation: Size }
 pub fn Raft.has(self, number: Number) -> Bool { @plates.has(number) }
 
 pub fn Raft.owners(self, ice: Ice) -> Set<Text> {
+  proved require @is_in(ice)
+
   Set.of(@plates.map(number => ice.plates[number].owner))
 }
 
@@ -18,13 +20,27 @@ pub fn Raft.bonds(self, ice: Ice) -> List<Bond> { ice.bonds.filter(bond => @has(
 
 pub fn Raft.stiffness(self, ice: Ice) -> Int { @bonds(ice).sum(bond => bond.hardness()) }
 
-pub fn Raft.mass(self, ice: Ice) -> Int { @plates.sum(number => ice.plates[number].mass()) }
+pub fn Raft.mass(self, ice: Ice) -> Int {
+  proved require @is_in(ice)
 
-pub fn Raft.center(self, ice: Ice) -> Vector { @mean_by_mass(ice, plate => plate.position) }
+  @plates.sum(number => ice.plates[number].mass())
+}
 
-pub fn Raft.velocity(self, ice: Ice) -> Vector { @mean_by_mass(ice, plate => plate.velocity) }
+pub fn Raft.center(self, ice: Ice) -> Vector {
+  proved require @is_in(ice)
+
+  @mean_by_mass(ice, plate => plate.position)
+}
+
+pub fn Raft.velocity(self, ice: Ice) -> Vector {
+  proved require @is_in(ice)
+
+  @mean_by_mass(ice, plate => plate.velocity)
+}
 
 fn Raft.mean_by_mass(self, ice: Ice, value: fn(Plate) -> Vector) -> Vector {
+  proved require @is_in(ice)
+
   var total: Vector = vec2(0.0, 0.0)
   for number in @plates {
     total += value(ice.plates[number]) * F64(ice.plates[number].mass())
@@ -39,6 +55,11 @@ spec fn is_measured(raft: Raft, ice: Ice) -> Bool {
     and raft.flotation == raft.plates.sum(number => ice.plates.get(number)?.flotation() else 0)
 }
 
+// No plate counts twice, or for more room than a plate can have.
+pub spec fn Raft.is_plausible(self) -> Bool {
+  bonds.has_no_repeats(@plates) and @room <= plates.max_room * @plates.size
+}
+
 pub spec fn Raft.is_in(self, ice: Ice) -> Bool {
   every number in @plates { ice.plates.has(number) }
 }
@@ -46,9 +67,10 @@ pub spec fn Raft.is_in(self, ice: Ice) -> Bool {
 pub fn around(ice: Ice, number: Number) -> Raft {
   require ice.plates.has(number)
   claim is_raft(result.plates, ice.bonds) and result.plates[0] == number
-  claim is_measured(result, ice) and result.is_in(ice)
+  claim is_measured(result, ice) and result.is_in(ice) and result.is_plausible()
 
   group = bonds.group_around(number, ice.bonds)
+  prove every member in group { ice.plates.has(member) }
   Raft {
     plates: group,
     room: group.sum(member => ice.plates[member].room()),
@@ -68,7 +90,7 @@ pub spec fn are_apart(rafts: [Raft]) -> Bool {
 // Returns the rafts in order of their lowest plates.
 pub fn all(ice: Ice) -> List<Raft> {
   claim every raft in result { is_raft(raft.plates, ice.bonds) and is_measured(raft, ice) }
-  claim every raft in result { raft.is_in(ice) }
+  claim every raft in result { raft.is_in(ice) and raft.is_plausible() }
   claim every number, _ in ice.plates {
     any raft in result { raft.plates.has(number) }
   }

@@ -3,6 +3,7 @@ import random { Rng }
 import ./events { Event }
 import ./plates { Number }
 import ./rafts { Raft, are_apart }
+import ./sea { Countdown }
 
 // These are in seconds. A rest is as long as the swell's whole cycle, so every rest meets a swell.
 const rest_time = 120
@@ -17,8 +18,6 @@ pub table Kind | title: Str         | weight: Int | room: Int | points: Int {
   weddell      | "A Weddell seal"   | 450         | 20        | 5
   elephant     | "An elephant seal" | 1100        | 35        | 15
 }
-
-pub type Countdown = Int where it >= 1
 
 // `plate` is where it lies, or none while it swims. It leaves when `seconds_left` runs out.
 pub data Seal { kind: Kind, plate: Number? = none, seconds_left: Countdown = patience }
@@ -151,6 +150,7 @@ pub fn run_one_second(
   edit rng: Rng,
   edit happened: List<Event>,
 ) {
+  proved require every raft in afloat { raft.is_plausible() }
   proved require are_apart(afloat), lie_apart(seals)
   claim are_carried(seals, afloat) and are_on_ice(seals, afloat) and lie_apart(seals)
   claim rest_on(old seals, seals, afloat, 1)
@@ -207,6 +207,7 @@ fn arrive(edit seals: List<Seal>, edit rng: Rng, edit happened: List<Event>) {
 // A seal takes the snuggest raft that will do, which leaves the large ones for large seals.
 fn board(edit seals: List<Seal>, at: Size, afloat: [Raft], edit happened: List<Event>) {
   require at < seals.size, seals[at].plate is none
+  proved require every raft in afloat { raft.is_plausible() }
   proved require are_apart(afloat),
     are_carried(seals, afloat),
     are_on_ice(seals, afloat),
@@ -219,6 +220,7 @@ fn board(edit seals: List<Seal>, at: Size, afloat: [Raft], edit happened: List<E
   kind = seals[at].kind
   suitable = afloat.filter(raft => can_board(kind, raft, seals))
   chosen = suitable.min_by(raft => raft.room - room_used(seals, raft)) else return
+  proof has_free_plate(chosen, seals)
   plate = chosen.plates.first_where(number => not seals.any(seal => seal.plate == number))
     else panic("every seal needs more room than one plate has")
 
@@ -226,4 +228,19 @@ fn board(edit seals: List<Seal>, at: Size, afloat: [Raft], edit happened: List<E
   prove every raft in afloat { raft == chosen or not raft.plates.has(plate) }
   seals[at] = Seal { kind, plate, seconds_left: rest_time }
   happened.push(:boarded(kind, plate))
+}
+
+// Every seal needs more room than one plate has, so a raft runs out of room before plates.
+proof fn has_free_plate(raft: Raft, seals: [Seal]) {
+  require raft.is_plausible(), room_taken(seals, raft) < raft.room
+  claim any number in raft.plates {
+    every seal in seals { seal.plate != number }
+  }
+
+  aboard = seals.filter(seal => lies_on(seal, raft))
+  occupied = aboard.map(seal => Int(seal.plate else 1))
+  prove room_taken(seals, raft) >= plates.max_room * aboard.size
+  if every number in raft.plates { occupied.has(number) } {
+    pigeonhole(raft.plates, number => Int(number), occupied)
+  }
 }

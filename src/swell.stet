@@ -6,7 +6,7 @@ import ./bonds { Bond, breaking_strain }
 import ./events { Event }
 import ./ice { Ice, has_same_plates }
 import ./rafts { Raft }
-import ./sea { Vector }
+import ./sea { Countdown, Vector }
 
 // These are in seconds.
 const calm_time = 100
@@ -19,7 +19,11 @@ const easing = 5  // the strain that an unloaded bond loses in a second
 pub type Wavelength = Int where 40 <= it <= 120
 
 // `seconds_left` is the time until the swell starts, or until it ends if it's running.
-pub data Swell { wavelength: Wavelength, is_running: Bool = false, seconds_left: Int = calm_time }
+pub data Swell {
+  wavelength: Wavelength,
+  is_running: Bool = false,
+  seconds_left: Countdown = calm_time,
+}
 
 pub fn Swell.new(edit rng: Rng) -> Swell { Swell { wavelength: 10 * rng.between(4, 12) } }
 
@@ -33,18 +37,18 @@ pub fn Swell.forecast(self) -> Text {
 
 // Returns the news, if the swell is now near, has begun or has ended.
 pub fn Swell.run_one_second(edit self, edit rng: Rng) -> Event? {
-  @seconds_left -= 1
+  if @seconds_left > 1 {
+    @seconds_left -= 1
+    return if not @is_running and @seconds_left == warning_time { :swell_near(self) } else { none }
+  }
+
   if @is_running {
-    if @seconds_left > 0 { return none }
     self = Swell(edit rng)
     return :swell_over
   }
 
-  if @seconds_left == 0 {
-    self = Swell { ..self, is_running: true, seconds_left: running_time }
-  }
-
-  if @is_running or @seconds_left == warning_time { :swell_near(self) } else { none }
+  self = Swell { ..self, is_running: true, seconds_left: running_time }
+  :swell_near(self)
 }
 
 // A bond breaks only in a running swell, if it was already strained and its raft is too stiff.
@@ -85,6 +89,8 @@ pub fn Swell.flex(self, edit ice: Ice) -> List<Event> {
 
 // Even a raft that's only just too stiff cracks before a whole swell has passed.
 fn Swell.strain_added(self, ice: Ice, bond: Bond) -> Int {
+  proved require ice.has_plates(bond.pair)
+
   if not @is_running { return -easing }
 
   raft = rafts.around(ice, bond.pair.low)
@@ -93,6 +99,8 @@ fn Swell.strain_added(self, ice: Ice, bond: Bond) -> Int {
 }
 
 fn crosses_middle(ice: Ice, raft: Raft, bond: Bond) -> Bool {
+  proved require raft.is_in(ice), raft.plates.size > 0, ice.has_plates(bond.pair)
+
   axis = long_axis(raft.plates.map(number => ice.plates[number].position))
 
   // The extra centimeter keeps rounding from moving a plate at the very center from side to side.
@@ -104,6 +112,8 @@ fn crosses_middle(ice: Ice, raft: Raft, bond: Bond) -> Bool {
 
 // Returns east or south, whichever way the positions spread further.
 fn long_axis(positions: [Vector]) -> Vector {
+  require positions.size > 0
+
   var least = positions[0], most = positions[0]
   for position in positions {
     least = least.min(position)
