@@ -36,8 +36,9 @@ In a few seconds the plates freeze into a raft that a fur seal will take. An emp
 - When two rafts collide at up to 0.5 m/s, nothing is chipped, and they freeze unless their plates are still wet. Any faster, they don't freeze, and just the two plates that met lose some edge, if they have any. Working out who touches, and how fast, is only tested.
 - No plate ever changes hands, and only `melt` removes one. No move breaks a bond but the one that it cuts, or those of the plate that it melts.
 - While you're in the bay, nobody else can melt or nudge your plate, or cut a bond between two of yours. You can always melt your own.
+- A second always ends, and no state of the game can make it fail, short of a score of 2^63.
 
-Motion, the map, scores and the protocol are only tested. Lookups and arithmetic are checked at run time, where a failure undoes that one move or second.
+Motion, the map, scores and the protocol are only tested. A command's lookups and arithmetic are checked at run time, where a failure undoes that one move.
 
 ## The code
 In src/, `sea`, `plates`, `bonds`, `ice` and `rafts` are what the bay is made of. `motion`, `swell` and `seals` are what happens in it, and `bay` runs them. `game` adds the players, `commands` and `chart` are what they type and see, and `talk` and `main` serve it.

@@ -22,7 +22,7 @@ pub type Bay {
   pub readonly swell: Swell,
   pub readonly seals: List<Seal> = [],
   rng: Rng,
-  happened: List<Event> = [],
+  pub readonly happened: List<Event> = [],
 }
   // No raft is ever overloaded. So each change to the ice ends by settling the seals.
   claim if rafts.all(@ice) returns afloat { seals.are_carried(@seals, afloat) }
@@ -41,6 +41,8 @@ pub type Bay {
   claim every method except [start, melt] { has_same_plates(old @ice, @ice) }
   claim every method except [cut, melt, run_one_second] { keeps_bonds(old @ice, @ice) }
 
+  claim every method except [run_one_second] { events.need_no_more(old @happened, @happened) }
+
 // A bond that's gone after a second was strained before it began, when the map could show that.
 // Its raft is judged with any bonds that froze in that second.
 pub spec fn cracks_fairly(before: Bay, after: Bay) -> Bool {
@@ -51,6 +53,9 @@ pub spec fn cracks_fairly(before: Bay, after: Bay) -> Bool {
 
 // The ice as the next second's swell will find it. Only claims use this.
 fn drifted(ice: Ice) -> Ice {
+  claim never panics
+  claim terminates
+
   var later = copy ice
   _ = motion.run_one_second(edit later)
   later
@@ -100,6 +105,7 @@ pub fn Bay.run_one_second(edit self) {
   claim cracks_fairly(old self, self)
   claim seals.rest_on(old @seals, @seals, rafts.all(@ice), 1)
   claim seals.are_served(@seals, rafts.all(@ice))
+  claim if events.are_traceable(old @happened, old @ice) { events.are_traceable(@happened, @ice) }
   claim terminates
 
   @happened += motion.run_one_second(edit @ice)

@@ -1,5 +1,6 @@
 // What happens in the bay that players may want to hear of.
 import ./bonds { Pair }
+import ./ice { Ice }
 import ./plates { Chips, Number }
 import ./seals { Kind }
 import ./swell { Swell }
@@ -24,6 +25,29 @@ pub fn Event.place(self) -> Pair? {
     :swell_near(_) | :swell_over => none
     :arrived(_) | :boarded(_, _) | :slid_off(_, _) | :rested(_, _) | :gave_up(_) => none
   }
+}
+
+// To pass this event on or to score it, the game has to look up the plate's raft.
+spec fn Event.needs_plate(self, number: Number) -> Bool {
+  if self is :rested(_, plate) {
+    plate == number
+  } else {
+    @place() is some(pair) and pair.has(number)
+  }
+}
+
+pub spec fn need_plate(happened: [Event], number: Number) -> Bool {
+  any event in happened { event.needs_plate(number) }
+}
+
+// The ice has every plate that these events need.
+pub spec fn are_traceable(happened: [Event], ice: Ice) -> Bool {
+  every number: Number { ice.plates.has(number) or not need_plate(happened, number) }
+}
+
+// What has happened since `before` needs no more plates.
+pub spec fn need_no_more(before: [Event], after: [Event]) -> Bool {
+  every number: Number { need_plate(before, number) or not need_plate(after, number) }
 }
 
 pub fn Event.message(self) -> Text {

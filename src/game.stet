@@ -28,6 +28,9 @@ pub type Game {
   // A player is in the bay until they leave.
   claim every pub method except [leave] { players.all_stay(old @players, @players) }
 
+  // No event is left waiting while a plate that it needs could be melted.
+  claim events.need_no_more([], @bay.happened)
+
 // This is kept apart from `refusal_to_handle`, so that a slip there can't change what's claimed.
 spec fn Game.may_handle(self, player: Str, number: Number) -> Bool {
   @bay.ice.owner_of(number) is some(owner) and (owner == player or not @players.has(owner))
@@ -80,21 +83,26 @@ pub fn Game.take_news(edit self, player: Str) -> Outbox { @players.take_news(pla
 pub fn Game.run_one_second(edit self, edit tx: Tx) {
   claim cracks_fairly(old @bay, @bay)
 
+  // No state of the game can stop its clock.
+  claim never panics except [score_overflows]
+  claim terminates
+
   @bay.run_one_second()
-  @handle_events(edit tx)
+  @handle_events(edit tx, @bay.take_events())
 
   // Forgetting those who left nothing behind keeps the scores from growing without end.
   owners = @bay.ice.plates.map((_, plate) => plate.owner)
   @scores.retain((player, _) => @players.has(player) or owners.has(player))
 }
 
-fn Game.handle_events(edit self, edit tx: Tx) {
+fn Game.handle_events(edit self, edit tx: Tx, happened: [Event]) {
+  proved require events.are_traceable(happened, @bay.ice)
   claim identical(@bay.ice, old @bay.ice) and players.all_stay(old @players, @players)
 
-  for event in @bay.take_events() {
+  for event in happened {
     if event is :rested(kind, number) {
       for host in rafts.around(@bay.ice, number).owners(@bay.ice) {
-        @scores.get_or_insert(host, 0) += kind.points
+        @scores[host] = @score(host).checked_add(kind.points) else score_overflows()
       }
     }
 
@@ -103,7 +111,11 @@ fn Game.handle_events(edit self, edit tx: Tx) {
   }
 }
 
+fn score_overflows() -> never { panic("nobody lives to score 2^63 points") }
+
 fn Game.audience(self, event: Event) -> List<Text> {
+  proved require if event.place() is some(place) { @bay.ice.has_plates(place) }
+
   pair = event.place() else return @players.names()
   owners = rafts.around(@bay.ice, pair.low).owners(@bay.ice)
   owners.union(rafts.around(@bay.ice, pair.high).owners(@bay.ice)).keys()
@@ -142,7 +154,7 @@ pub fn Game.play(edit self, edit tx: Tx, player: Str, move: Move) -> Text {
   }
 
   reply = @apply(player, move)
-  @handle_events(edit tx)
+  @handle_events(edit tx, @bay.take_events())
   reply
 }
 

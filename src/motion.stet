@@ -42,13 +42,14 @@ pub spec fn breaks_nothing(before: Ice, after: Ice) -> Bool {
 }
 
 pub fn run_one_second(edit ice: Ice) -> List<Event> {
+  claim events.are_traceable(result, old ice)
   claim breaks_nothing(old ice, ice)
 
   var happened = List<Event>()
   numbers = ice.plates.keys().sorted()
   ice.age_one_second()
   for _ in 0..steps_per_second {
-    invariant breaks_nothing(old ice, ice)
+    invariant breaks_nothing(old ice, ice) and events.are_traceable(happened, old ice)
 
     for raft in rafts.all(ice) {
       invariant breaks_nothing(old ice, ice)
@@ -57,10 +58,10 @@ pub fn run_one_second(edit ice: Ice) -> List<Event> {
     }
 
     for at, one in numbers {
-      invariant breaks_nothing(old ice, ice)
+      invariant breaks_nothing(old ice, ice) and events.are_traceable(happened, old ice)
 
       for other in numbers[at + 1..] {
-        invariant breaks_nothing(old ice, ice)
+        invariant breaks_nothing(old ice, ice) and events.are_traceable(happened, old ice)
 
         if meet(edit ice, Pair(one, other)) is some(event) { happened.push(event) }
       }
@@ -98,6 +99,7 @@ fn slide(edit ice: Ice, raft: Raft, wanted: Vector) -> Vector {
 // Freezes or knocks two plates, if they're close enough.
 fn meet(edit ice: Ice, pair: Pair) -> Event? {
   proved require ice.has_plates(pair)
+  claim if result is some(event) { event.place() == pair }
   claim breaks_nothing(old ice, ice)
 
   between = ice.plates[pair.high].position - ice.plates[pair.low].position

@@ -104,6 +104,15 @@ spec fn load_no_more(fewer: [Seal], more: [Seal], raft: Raft) -> Bool {
     and weight_borne(fewer, raft) <= weight_borne(more, raft)
 }
 
+// What has happened since `before` needs only plates on which these seals lay.
+pub spec fn need_just_their_plates(seals: [Seal], before: [Event], after: [Event]) -> Bool {
+  every number: Number {
+    if events.need_plate(after, number) {
+      events.need_plate(before, number) or any seal in seals { seal.plate == number }
+    }
+  }
+}
+
 fn can_board(kind: Kind, raft: Raft, seals: [Seal]) -> Bool {
   claim result == can_spare(raft, seals, kind.room, kind.weight)
 
@@ -118,6 +127,7 @@ pub fn settle(edit seals: List<Seal>, afloat: [Raft], edit happened: List<Event>
   claim are_carried(seals, afloat) and are_on_ice(seals, afloat) and lie_apart(seals)
   claim rest_on(old seals, seals, afloat, 0)
   claim seals.size == old seals.size
+  claim events.need_no_more(old happened, happened)
 
   var settled = List<Seal>()
   for at, seal in seals {
@@ -155,6 +165,7 @@ pub fn run_one_second(
   claim are_carried(seals, afloat) and are_on_ice(seals, afloat) and lie_apart(seals)
   claim rest_on(old seals, seals, afloat, 1)
   claim are_served(seals, afloat)
+  claim need_just_their_plates(old seals, old happened, happened)
 
   depart(edit seals, edit happened)
   if rng.below(mean_time_between_arrivals) == 0 { arrive(edit seals, edit rng, edit happened) }
@@ -173,6 +184,7 @@ fn depart(edit seals: List<Seal>, edit happened: List<Event>) {
   claim lie_apart(seals)
   claim every raft: Raft { load_no_more(seals, old seals, raft) }
   claim every seal in old seals { is_still_there(seal, seals, 1) }
+  claim need_just_their_plates(old seals, old happened, happened)
 
   var staying = List<Seal>()
   for at, seal in seals {
@@ -215,6 +227,7 @@ fn board(edit seals: List<Seal>, at: Size, afloat: [Raft], edit happened: List<E
   claim are_carried(seals, afloat) and are_on_ice(seals, afloat) and lie_apart(seals)
   claim seals.size == old seals.size and every i, seal in old seals { i == at or seals[i] == seal }
   claim is_served(seals[at], seals, afloat)
+  claim events.need_no_more(old happened, happened)
   claim every raft in afloat { load_no_more(old seals, seals, raft) }
 
   kind = seals[at].kind

@@ -62,6 +62,7 @@ pub spec fn Swell.may_crack(self, ice: Ice, bond: Bond) -> Bool {
 pub fn Swell.flex(self, edit ice: Ice) -> List<Event> {
   claim every bond in old ice.bonds { ice.has_bond(bond.pair) or @may_crack(old ice, bond) }
   claim has_same_plates(old ice, ice)
+  claim events.are_traceable(result, old ice)
 
   // Every bond is judged by the rafts as they were, so that a crack runs right across at once.
   before = copy ice
