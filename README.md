@@ -36,6 +36,7 @@ In a few seconds the plates freeze into a raft that a fur seal will take. An emp
 - When two rafts collide at up to 0.5 m/s, nothing is chipped, and they freeze unless their plates are still wet. Any faster, they don't freeze, and just the two plates that met lose some edge, if they have any. Working out who touches, and how fast, is only tested.
 - No plate ever changes hands, and only `melt` removes one. No move breaks a bond but the one that it cuts, or those of the plate that it melts.
 - While you're in the bay, nobody else can melt or nudge your plate, or cut a bond between two of yours. You can always melt your own.
+- The map's list has a line for every raft of two or more plates, every strained bond and every seal. Its picture has a label for every plate and a `!!` for every strained bond, and nothing covers them.
 - A second always ends, and no state of the game can make it fail, short of a score of 2^63.
 
 Motion, the map, scores and the protocol are only tested. A command's lookups and arithmetic are checked at run time, where a failure undoes that one move.

@@ -33,23 +33,51 @@ pub type Canvas {
   rows: List<List<u8>> = List.filled(sea.height, List.filled(columns, u8(' '))),
   pub readonly pinned: List<Mark> = [],
 }
+  claim @rows.size == sea.height and every row in @rows { row.size == columns }
+
+  // Nothing covers pinned text, and no two marks share a character.
+  claim every mark in @pinned {
+    mark.row < @rows.size and appears_at(@rows[mark.row], mark.text.bytes, mark.column)
+  }
+  claim every i in 0..@pinned.size {
+    every j in 0..i { are_apart(@pinned[i], @pinned[j]) }
+  }
+
+spec fn are_apart(one: Mark, other: Mark) -> Bool {
+  one.row != other.row
+    or one.column + one.text.size <= other.column
+    or other.column + other.text.size <= one.column
+}
+
+pub spec fn Canvas.times_pinned(self, text: Str) -> Int { @pinned.count(mark => mark.text == text) }
 
 pub fn Canvas.new() -> Canvas { Canvas {} }
 
 // Writes text that may be covered later, centered on a position or on the row above or below it.
 pub fn Canvas.write(edit self, center: Vector, text: Str, rows_down: Int = 0) {
+  proved require @pinned.is_empty()
+
   mark = Mark(center, text)
   overwrite(edit @rows[mark.row + rows_down], mark.column, text)
 }
 
 // Writes text that has to stay whole, as near to a position as other such text allows.
 pub fn Canvas.pin(edit self, center: Vector, text: Str) {
+  claim every shown: Text {
+    @times_pinned(shown) == (old self).times_pinned(shown) + Int(shown == text)
+  }
+
   mark = @nearest_free(center, text)
   overwrite(edit @rows[mark.row], mark.column, text)
+  prove appears_at(@rows[mark.row], text.bytes, mark.column)
+  prove every other in @pinned { appears_at(@rows[other.row], other.text.bytes, other.column) }
   @pinned.push(mark)
 }
 
 fn Canvas.nearest_free(self, center: Vector, text: Str) -> Mark {
+  claim result.text == text and result.column + text.size <= columns
+  claim every other in @pinned { are_apart(result, other) }
+
   centered = Mark(center, text)
   if @is_free(centered) { return centered }
 
@@ -68,6 +96,12 @@ fn Canvas.nearest_free(self, center: Vector, text: Str) -> Mark {
 fn Canvas.is_free(self, mark: Mark) -> Bool { not @pinned.any(other => other.overlaps(mark)) }
 
 fn overwrite(edit row: List<u8>, column: Size, text: Str) {
+  claim row.size == old row.size
+  claim every at in 0..row.size {
+    row[at]
+      == if column <= at < column + text.size { text.bytes[at - column] } else { (old row)[at] }
+  }
+
   for at, byte in text.bytes { row[column + at] = byte }
 }
 

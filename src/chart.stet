@@ -1,13 +1,13 @@
 // The bay's map: a picture that fits 80 columns, and a list of the rafts and seals below it.
 import vectors { vec2 }
 import ./bay { Bay }
-import ./bonds { Pair }
+import ./bonds { Bond, Pair }
 import ./canvas { Canvas }
 import ./plates { Number, Plate }
 import ./rafts { Raft }
 import ./refusals { Refusal }
 import ./sea { Vector }
-import ./seals
+import ./seals { Seal }
 
 table Outline | top: Str | middle: Str | bottom: Str {
   jagged      | `/\/\`   | `{    }`    | `\/\/`
@@ -22,21 +22,59 @@ fn outline_of(plate: Plate) -> Outline {
 pub fn map(bay: Bay) -> Text {
   afloat = rafts.all(bay.ice)
   joined = afloat.filter(raft => raft.plates.size > 1)
-  var lines = picture(bay, joined).framed()
-  for at, raft in joined { lines += describe_raft(bay, raft, "Raft {letter(at)}") }
-
-  lone = afloat.filter(raft => raft.plates.size == 1).map(raft => "{raft.plates[0]}")
-  if not lone.is_empty() { lines.push("Lone plates: {lone.join(" ")}") }
-  for seal in bay.seals.filter(seal => seal.plate is none) {
-    kind = seal.kind
-    lines.push(
-      "{kind.title} wants {kind.room} m2 for {kind.weight} kg, and waits {seal.seconds_left} s."
-    )
-  }
-
+  var lines = picture(bay, joined).framed() + listing(bay, afloat, joined)
   lines.push(bay.swell.forecast())
   lines.push("Slush: {bay.ice.slush} kg.")
   lines.join("\n")
+}
+
+fn listing(bay: Bay, afloat: [Raft], joined: [Raft]) -> List<Text> {
+  proved require afloat == rafts.all(bay.ice), joined == afloat.filter(raft => raft.plates.size > 1)
+
+  // Every raft of two or more plates, every strained bond and every seal has its line.
+  claim every at, raft in joined { result.has(heading(bay, raft, at)) }
+  claim every bond in bay.ice.bonds {
+    if bond.is_strained() { result.has(describe_strain(bond)) }
+  }
+
+  claim every seal in bay.seals { result.has(describe_seal(seal)) }
+
+  var lines = List<Text>()
+  for at, raft in joined {
+    invariant every done in 0..at { lines.has(heading(bay, joined[done], done)) }
+    invariant every done in 0..at { lists_all_on(joined[done], bay, lines) }
+
+    lines.push(heading(bay, raft, at))
+    lines += strains_and_seals(bay, raft)
+  }
+
+  prove every raft in afloat { lists_all_on(raft, bay, lines) } by {
+    if raft.plates.size == 1 { lone_plate_is_bare(bay, raft) }
+  }
+
+  prove every bond in bay.ice.bonds {
+    if bond.is_strained() { lines.has(describe_strain(bond)) }
+  } by {
+    prove bay.ice.plates.has(bond.pair.low)
+    prove any raft in afloat { raft.plates.has(bond.pair.low) }
+  }
+
+  prove every seal in bay.seals { seal.plate is none or lines.has(describe_seal(seal)) } by {
+    prove if seal.plate is some(number) {
+      any raft in afloat { raft.plates.has(number) }
+    }
+  }
+
+  lone = afloat.filter(raft => raft.plates.size == 1).map(raft => "{raft.plates[0]}")
+  if not lone.is_empty() { lines.push("Lone plates: {lone.join(" ")}") }
+  lines + bay.seals.filter(seal => seal.plate is none).map(seal => describe_seal(seal))
+}
+
+// A lone plate has no bond, and too little room for a seal.
+proof fn lone_plate_is_bare(bay: Bay, raft: Raft) {
+  require rafts.all(bay.ice).has(raft), raft.plates.size == 1
+  claim every bond in bay.ice.bonds { not raft.plates.has(bond.pair.low) }
+  claim every seal in bay.seals { not seal.is_on(raft) }
 }
 
 // There's ice for at most 46 plates, so the rafts of two or more can't use up the alphabet.
@@ -44,6 +82,12 @@ fn letter(index: Int) -> Str { "ABCDEFGHIJKLMNOPQRSTUVWXYZ"[index..index + 1] }
 
 // Labels and strained bonds are pinned, so that nothing can hide them.
 fn picture(bay: Bay, joined: [Raft]) -> Canvas {
+  claim every number, _ in bay.ice.plates {
+    if label(bay, joined, number) returns text { result.times_pinned(text) >= 1 }
+  }
+
+  claim result.times_pinned("!!") >= bay.ice.bonds.count(bond => bond.is_strained())
+
   var drawn = Canvas()
   draw_water(edit drawn, bay)
   for _, plate in bay.ice.plates {
@@ -58,7 +102,11 @@ fn picture(bay: Bay, joined: [Raft]) -> Canvas {
   }
 
   for number, plate in bay.ice.plates { drawn.pin(plate.position, label(bay, joined, number)) }
-  for bond in bay.ice.bonds {
+  spec labeled = drawn
+  for at, bond in bay.ice.bonds {
+    invariant drawn.times_pinned("!!") >= bay.ice.bonds[..at].count(each => each.is_strained())
+    invariant every text: Text { drawn.times_pinned(text) >= labeled.times_pinned(text) }
+
     if bond.is_strained() { drawn.pin(joint(bay, bond.pair), "!!") }
   }
 
@@ -77,6 +125,8 @@ fn label(bay: Bay, joined: [Raft], number: Number) -> Text {
 
 // Marks are left out near plates, where they would look like part of an outline.
 fn draw_water(edit drawn: Canvas, bay: Bay) {
+  proved require drawn.pinned.is_empty()
+
   for y in 1..sea.height by 4 {
     for x in 3..sea.width by 6 {
       spot = vec2(F64(x), F64(y))
@@ -97,29 +147,46 @@ fn arrow(flow: Vector) -> Str {
   if flow.y > 0.0 { "v" } else { "^" }
 }
 
-fn describe_raft(bay: Bay, raft: Raft, title: Str) -> List<Text> {
+spec fn lists_all_on(raft: Raft, bay: Bay, lines: [Text]) -> Bool {
+  every bond in bay.ice.bonds {
+    if bond.is_strained() and raft.plates.has(bond.pair.low) { lines.has(describe_strain(bond)) }
+  }
+    and every seal in bay.seals {
+      if seal.plate is some(number) and raft.plates.has(number) { lines.has(describe_seal(seal)) }
+    }
+}
+
+fn heading(bay: Bay, raft: Raft, index: Int) -> Text {
+  "Raft {letter(index)}: {summary(bay, raft)}"
+}
+
+fn summary(bay: Bay, raft: Raft) -> Text {
   room = "{seals.room_used(bay.seals, raft)}/{raft.room} m2"
   load = "{seals.weight_on(bay.seals, raft)}/{raft.flotation} kg"
   stiffness = raft.stiffness(bay.ice)
   warning = if stiffness > bay.swell.stiffness_limit() { " (too stiff!)" } else { "" }
   numbers = raft.plates.sorted().map(number => "{number}").join(" ")
-  var lines: List<Text> = [
-    "{title}: {room}, {load}, stiffness {stiffness}{warning}, plates {numbers}",
-  ]
+  "{room}, {load}, stiffness {stiffness}{warning}, plates {numbers}"
+}
 
-  for bond in raft.bonds(bay.ice) {
-    if bond.is_strained() {
-      lines.push("  ! Bond {bond.pair.label()} is strained to {bond.strain}%.")
-    }
+fn strains_and_seals(bay: Bay, raft: Raft) -> List<Text> {
+  claim lists_all_on(raft, bay, result)
+
+  strained = raft.bonds(bay.ice).filter(bond => bond.is_strained())
+  aboard = bay.seals.filter(seal => seal.is_on(raft))
+  strained.map(bond => describe_strain(bond)) + aboard.map(seal => describe_seal(seal))
+}
+
+fn describe_strain(bond: Bond) -> Text {
+  "  ! Bond {bond.pair.label()} is strained to {bond.strain}%."
+}
+
+fn describe_seal(seal: Seal) -> Text {
+  Seal { kind, plate, seconds_left } = seal
+  match plate {
+    some(number) => "  @ {kind.title} rests on plate {number} for {seconds_left} s more."
+    none => "{kind.title} wants {kind.room} m2 for {kind.weight} kg, and waits {seconds_left} s."
   }
-
-  for seal in bay.seals {
-    if seal.plate is some(number) and raft.has(number) {
-      lines.push("  @ {seal.kind.title} rests on plate {number} for {seal.seconds_left} s more.")
-    }
-  }
-
-  lines
 }
 
 // A closer look at one plate and its raft, with what a player needs to choose a bond to cut.
@@ -131,7 +198,11 @@ pub fn look(bay: Bay, number: Number) -> Text {
     "It's {outline_of(plate).name}, with {plate.edge} kg of rough edge and {plate.rim} kg of rim.",
     "It has {plate.room()} m2 of room, and floats {plate.flotation()} kg.",
   ]
-  if raft.plates.size > 1 { lines += describe_raft(bay, raft, "Its raft") }
+  if raft.plates.size > 1 {
+    lines.push("Its raft: {summary(bay, raft)}")
+    lines += strains_and_seals(bay, raft)
+  }
+
   for bond in raft.bonds(bay.ice) {
     lines.push("  # Bond {bond.pair.label()} adds {bond.hardness()} to the stiffness.")
   }

@@ -1,6 +1,7 @@
 import random
 import ./bonds { Bond, Pair }
 import ./building { grid, hard_grid }
+import ./ice { Ice }
 
 test "plates are drawn with their outlines, rafts and bonds" {
   var ice = grid(3)
@@ -43,6 +44,12 @@ fn checked_picture(bay: Bay) -> Text {
   for bond in strained {
     joint = (bay.ice.plates[bond.pair.low].position + bay.ice.plates[bond.pair.high].position) / 2.0
     expect surroundings(drawn, joint).contains("!!")
+  }
+
+  for seal in bay.seals {
+    number = seal.plate else continue
+    expect surroundings(drawn, bay.ice.plates[number].position).contains("{number}@")
+    expect below.contains("{seal.kind.title} rests on plate {number} for {seal.seconds_left} s")
   }
 
   expect drawn.count("!!") == strained.size and drawn.count("!") == 2 * strained.size
@@ -100,6 +107,19 @@ test "a strained bond is drawn whole beside a long label, at any slant" {
   bay.run_one_second()
   drawn = checked_picture(bay)
   expect drawn.contains("A11@") and drawn.contains("!!")
+}
+
+test "the most rafts that the ice can make each get a letter" {
+  var ice = Ice()
+  for i in 0..46 {
+    number = ice.start("ann", vec2(34.0, 20.0))
+    ice.shift([number], vec2(F64(i % 10 * 3 - 32), F64(i / 10 * 3 - 18)))
+    _ = ice.chip(number, 200)
+    if i % 2 == 1 { ice.freeze(Pair(number - 1, number)) }
+  }
+
+  expect ice.start("ann", vec2(34.0, 20.0)) fails :no_slush
+  expect checked_picture(Bay(1, ice)).contains("W46")
 }
 
 test "a look gives a plate's ice and its raft's bonds" {

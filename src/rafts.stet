@@ -96,6 +96,8 @@ pub fn all(ice: Ice) -> List<Raft> {
   }
 
   claim are_apart(result)
+  claim never panics
+  claim terminates
 
   var found = List<Raft>()
   for number in 1..plates.max_number + 1 {
