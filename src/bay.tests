@@ -59,6 +59,12 @@ test "a seal whose own plate melts starts its rest over on what's left" {
   expect bay.run(1).has(:boarded(:fur, 2)) and bay.seals[0].seconds_left == 120
 }
 
+test "a cut can't freeze over for a minute" {
+  var bay = Bay(1, grid(2))
+  bay.cut(Pair(1, 2))
+  expect building.seconds_wet(bay.ice, Pair(1, 2)) == 60
+}
+
 test "the rules hold through five minutes of random play" {
   seed = u64(each(0..12))
   var bay = Bay(seed), rng = random.new(seed), boardings = 0

@@ -50,3 +50,14 @@ pub fn herd(edit bay: Bay, edit rng: Rng, spot: Vector) {
     bay.nudge(number, heading, 1.6 * rng.float())
   }
 }
+
+// How long it will be until two plates can freeze together.
+pub fn seconds_wet(take ice: Ice, pair: Pair) -> Int {
+  var seconds = 0
+  while ice.is_wet(pair) {
+    ice.age_one_second()
+    seconds += 1
+  }
+
+  seconds
+}

@@ -128,3 +128,32 @@ test "a new plate isn't wet because an old one with its number was" {
   ice.melt(2)
   expect not ice.is_wet(Pair(1, 2))
 }
+
+test "a knock wets its plates for 5 s, and doesn't shorten a longer wait" {
+  var ice = plates_at([(14, 11), (19, 11)])
+  _ = knock(edit ice, Pair(1, 2), 40)
+  expect building.seconds_wet(ice, Pair(1, 2)) == 5
+
+  ice.splash(Pair(1, 2), 60)
+  _ = knock(edit ice, Pair(1, 2), 40)
+  expect building.seconds_wet(ice, Pair(1, 2)) == 60
+}
+
+test "plates freeze across 0.7 m inside a raft, but two rafts have to touch" {
+  (rows, gap, should_freeze) =
+    each((2, 0.69, true), (2, 0.71, false), (1, 0.0, true), (1, 0.01, false))
+  var ice = building.grid(2, rows)
+  ice.snap(Pair(1, 2), 1)
+  ice.age_one_second()
+  ice.shift([2], east * gap)
+  ice.set_velocity([1], east * 0.2)
+  _ = meet(edit ice, Pair(1, 2))
+  expect ice.has_bond(Pair(1, 2)) == should_freeze
+}
+
+test "nudges don't add up, and four plates move half as fast as one" {
+  var ice = building.grid(2, 2)
+  for _ in 0..each(1, 3) { nudge(edit ice, 1, east, 1.6) }
+  expected = sea.current(vec2(5.5, 5.5)) + east * 0.8
+  expect ice.plates.all((_, plate) => sea.distance(plate.velocity, expected) < 1e-9)
+}

@@ -55,3 +55,22 @@ test "cutting a spare bond in time saves a raft, and its strain eases" {
   expect ride(edit ice, 120) == []
   expect rafts.all(ice).size == 1 and ice.bonds.all(bond => bond.strain == 0)
 }
+
+test "a stiff chain cracks in the middle whichever way it lies, and is then wet for 20 s" {
+  var ice = hard_grid(6)
+  angle = F64(each(0..12) * 30).to_radians()
+  for number in 1..=6 {
+    spot = vec2(18.0, 11.0) + vec2(angle.cos(), angle.sin()) * (3.0 * F64(number) - 10.5)
+    ice.shift([number], spot - ice.plates[number].position)
+  }
+
+  expect ride(edit ice, 85) == [:strained(Pair(3, 4)), :cracked(Pair(3, 4))]
+  expect building.seconds_wet(ice, Pair(3, 4)) == 20
+}
+
+test "strain eases in a calm sea, even on a stiff raft" {
+  var ice = hard_grid(6)
+  expect ride(edit ice, 120, 9) == [:strained(Pair(3, 4))]
+  for _ in 0..18 { expect Swell { wavelength: 120 }.flex(edit ice) == [] }
+  expect ice.bonds.all(bond => bond.strain == 0)
+}
