@@ -40,6 +40,11 @@ fn checked_picture(bay: Bay) -> Text {
     expect entries[at].count("@") == bay.seals.count(seal => seal.is_on(raft))
   }
 
+  lone =
+    bay.ice.plates.keys().filter(number => not bay.ice.bonds.any(bond => bond.pair.has(number)))
+  expect below.contains("Lone plates: {lone.sorted().map(n => "{n}").join(" ")}\n")
+    != lone.is_empty()
+
   strained = bay.ice.bonds.filter(bond => bond.is_strained())
   for bond in strained {
     joint = (bay.ice.plates[bond.pair.low].position + bay.ice.plates[bond.pair.high].position) / 2.0
@@ -120,6 +125,21 @@ test "the most rafts that the ice can make each get a letter" {
 
   expect ice.start("ann", vec2(34.0, 20.0)) fails :no_slush
   expect checked_picture(Bay(1, ice)).contains("W46")
+}
+
+test "a raft's line gives its load, and warns only if it's over the swell's limit" {
+  // With this seed, a fur seal boards in the first second.
+  var bay = Bay(40, grid(2))
+  bay.run_one_second()
+  expect map(bay).contains("Raft A: 8/12 m2, 100/140 kg, stiffness 1, plates 1 2\n")
+
+  excess = each(0, 1)
+  var ice = grid(6, 4)
+  while ice.bonds.size > bay.swell.stiffness_limit() + excess {
+    ice.snap(ice.bonds[ice.bonds.size - 1].pair, 60)
+  }
+
+  expect map(Bay(40, ice)).count("(too stiff!)") == excess
 }
 
 test "a look gives a plate's ice and its raft's bonds" {

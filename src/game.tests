@@ -1,0 +1,54 @@
+import ./building
+import ./commands { Direction }
+
+// Ann and Bo are in the bay, and own these plates by turns.
+fn game_with(spots: [(Int, Int)]) -> Game {
+  var game = Game { bay: Bay(1) }
+  for at, (x, y) in spots {
+    owner = if at % 2 == 0 { "ann" } else { "bo" }
+    _ = game.join(owner)
+    _ = game.apply(owner, :start(vec2(F64(x), F64(y))))
+  }
+
+  game
+}
+
+test "a host scores each seal's points once, however many plates they have in its raft" {
+  var game = Game { bay: Bay(1, building.grid(3)) }, tx = Tx.for_test()
+  game.handle_events(edit tx, [:rested(:weddell, 1), :slid_off(:fur, 2), :rested(:elephant, 3)])
+  expect game.score("ann") == 20
+}
+
+test "a player with no plates keeps their points until they leave" {
+  var game = game_with([(5, 5)]), tx = Tx.for_test()
+  game.handle_events(edit tx, [:rested(:ross, 1)])
+  _ = game.play(edit tx, "ann", :melt(1))
+  game.run_one_second(edit tx)
+  expect game.score("ann") == 2
+
+  game.leave("ann")
+  game.run_one_second(edit tx)
+  expect game.score("ann") == 0
+}
+
+test "news of two rafts reaches the owner of either, even if the other has left" {
+  var game = game_with([(5, 5), (10, 5)]), tx = Tx.for_test()
+  (stays, leaves) = each(("ann", "bo"), ("bo", "ann"))
+  game.leave(leaves)
+  game.handle_events(edit tx, [:cracked(Pair(1, 2))])
+  expect game.take_news(stays).text == "* Crack! The swell breaks bond 1-2.\n"
+}
+
+test "the compass runs clockwise from the top of the map" {
+  (turns, name) =
+    each((0, "n"), (1, "ne"), (2, "e"), (3, "se"), (4, "s"), (5, "sw"), (6, "w"), (7, "nw"))
+  direction = Direction.from_name(name) else panic("that's a compass point")
+  angle = F64(45 * turns).to_radians()
+  expect sea.distance(heading(Ice(), 1, :compass(direction)), vec2(angle.sin(), -angle.cos()))
+    < 1e-9
+}
+
+test "a nudge to two plates aims between them" {
+  game = game_with([(10, 15), (7, 5), (13, 5)])
+  expect heading(game.bay.ice, 1, :between(2, 3)) == vec2(0.0, -1.0)
+}
