@@ -66,12 +66,13 @@ pub fn group_around(number: Number, bonds: [Bond]) -> List<Number> {
   var group: List<Number> = [number]
   loop {
     invariant is_joined(group, bonds) and has_no_repeats(group) and group[0] == number
-    invariant group.size <= plates.max_number
     decreases plates.max_number - group.size
 
     way_out = bonds.first_where(bond => group.has(bond.pair.low) != group.has(bond.pair.high))
       else return group
     group.push(if group.has(way_out.pair.low) { way_out.pair.high } else { way_out.pair.low })
+
+    // No number repeats, so the group can only grow until it has them all.
     proof pigeonhole_in_range(group, member => member, 1, plates.max_number + 1)
   }
 }

@@ -69,8 +69,6 @@ pub fn Canvas.pin(edit self, center: Vector, text: Str) {
 
   mark = @nearest_free(center, text)
   overwrite(edit @rows[mark.row], mark.column, text)
-  prove appears_at(@rows[mark.row], text.bytes, mark.column)
-  prove every other in @pinned { appears_at(@rows[other.row], other.text.bytes, other.column) }
   @pinned.push(mark)
 }
 

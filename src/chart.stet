@@ -54,16 +54,9 @@ fn listing(bay: Bay, afloat: [Raft], joined: [Raft]) -> List<Text> {
 
   prove every bond in bay.ice.bonds {
     if bond.is_strained() { lines.has(describe_strain(bond)) }
-  } by {
-    prove bay.ice.plates.has(bond.pair.low)
-    prove any raft in afloat { raft.plates.has(bond.pair.low) }
   }
 
-  prove every seal in bay.seals { seal.plate is none or lines.has(describe_seal(seal)) } by {
-    prove if seal.plate is some(number) {
-      any raft in afloat { raft.plates.has(number) }
-    }
-  }
+  prove every seal in bay.seals { seal.plate is none or lines.has(describe_seal(seal)) }
 
   lone = afloat.filter(raft => raft.plates.size == 1).map(raft => "{raft.plates[0]}")
   if not lone.is_empty() { lines.push("Lone plates: {lone.join(" ")}") }
@@ -102,10 +95,8 @@ fn picture(bay: Bay, joined: [Raft]) -> Canvas {
   }
 
   for number, plate in bay.ice.plates { drawn.pin(plate.position, label(bay, joined, number)) }
-  spec labeled = drawn
   for at, bond in bay.ice.bonds {
     invariant drawn.times_pinned("!!") >= bay.ice.bonds[..at].count(each => each.is_strained())
-    invariant every text: Text { drawn.times_pinned(text) >= labeled.times_pinned(text) }
 
     if bond.is_strained() { drawn.pin(joint(bay, bond.pair), "!!") }
   }

@@ -107,6 +107,7 @@ fn Ice.free_number(self) -> Number {
     if not @plates.has(number) { return number }
   }
 
+  // A plate for every number would weigh more than all the ice.
   proof pigeonhole(
     range_list(1, plates.max_number + 1),
     number => number,

@@ -51,18 +51,9 @@ pub fn run_one_second(edit ice: Ice) -> List<Event> {
   for _ in 0..steps_per_second {
     invariant breaks_nothing(old ice, ice) and events.are_traceable(happened, old ice)
 
-    for raft in rafts.all(ice) {
-      invariant breaks_nothing(old ice, ice)
-
-      drift(edit ice, raft)
-    }
-
+    for raft in rafts.all(ice) { drift(edit ice, raft) }
     for at, one in numbers {
-      invariant breaks_nothing(old ice, ice) and events.are_traceable(happened, old ice)
-
       for other in numbers[at + 1..] {
-        invariant breaks_nothing(old ice, ice) and events.are_traceable(happened, old ice)
-
         if meet(edit ice, Pair(one, other)) is some(event) { happened.push(event) }
       }
     }

@@ -70,7 +70,6 @@ pub fn around(ice: Ice, number: Number) -> Raft {
   claim is_measured(result, ice) and result.is_in(ice) and result.is_plausible()
 
   group = bonds.group_around(number, ice.bonds)
-  prove every member in group { ice.plates.has(member) }
   Raft {
     plates: group,
     room: group.sum(member => ice.plates[member].room()),

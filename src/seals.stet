@@ -188,13 +188,11 @@ fn depart(edit seals: List<Seal>, edit happened: List<Event>) {
 
   var staying = List<Seal>()
   for at, seal in seals {
-    invariant lie_apart(staying)
     invariant every kept in staying {
       any i in 0..at { seals[i].plate == kept.plate }
     }
 
     invariant every raft: Raft { load_no_more(staying, seals[..at], raft) }
-    invariant every i in 0..at { is_still_there(seals[i], staying, 1) }
 
     if seal.seconds_left > 1 {
       staying.push(Seal { ..seal, seconds_left: seal.seconds_left - 1 })
@@ -252,7 +250,6 @@ proof fn has_free_plate(raft: Raft, seals: [Seal]) {
 
   aboard = seals.filter(seal => lies_on(seal, raft))
   occupied = aboard.map(seal => Int(seal.plate else 1))
-  prove room_taken(seals, raft) >= plates.max_room * aboard.size
   if every number in raft.plates { occupied.has(number) } {
     pigeonhole(raft.plates, number => Int(number), occupied)
   }

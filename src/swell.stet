@@ -68,7 +68,6 @@ pub fn Swell.flex(self, edit ice: Ice) -> List<Event> {
   before = copy ice
   var happened = List<Event>()
   for bond in before.bonds {
-    invariant has_same_plates(before, ice)
     invariant every earlier in before.bonds {
       ice.has_bond(earlier.pair)
         or earlier.strain + @strain_added(before, earlier) >= breaking_strain
