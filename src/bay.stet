@@ -38,9 +38,11 @@ pub type Bay {
     seals.rest_on(old @seals, @seals, rafts.all(@ice), 0)
   }
 
+  // Only these methods can add or remove a plate, or break a bond. Each says which.
   claim every method except [start, melt] { has_same_plates(old @ice, @ice) }
   claim every method except [cut, melt, run_one_second] { keeps_bonds(old @ice, @ice) }
 
+  // A move's news can be passed on even if the move has melted a plate.
   claim every method except [run_one_second] { events.need_no_more(old @happened, @happened) }
 
 // A bond that's gone after a second was strained before it began, when the map could show that.

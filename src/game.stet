@@ -65,6 +65,8 @@ pub fn new(seed: u64) -> SharedState<Game> {
 
 // Returns false if someone in the bay has that name.
 pub fn Game.join(edit self, player: Str) -> Bool {
+  claim result != (old @players).has(player) and @players.has(player)
+
   if @players.has(player) { return false }
   @players.add(player)
   true
