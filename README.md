@@ -28,18 +28,18 @@ In a few seconds the plates freeze into a raft that a fur seal will take. An emp
 - **Host seals.** They run from a fur seal (8 m2, 100 kg, 1 point) to an elephant seal (35 m2, 1100 kg, 15 points). One that rests for two minutes scores for everyone with a plate in its raft.
 
 ## What's proved
-- The slush and the plates always weigh the same in all, and what's chipped off an edge becomes rim or slush.
-- The plates of a raft are joined by chains of bonds, no bond leads out of it, and every plate is in exactly one raft.
-- After every move and every second, the seals on each raft fit within the room and the flotation of its plates. Each lies on a plate of its own, which is still there.
-- No second ends with a seal in the water that some raft could take. While a raft can carry all its seals, each stays on its plate until its rest is over.
-- A second breaks a bond only while the swell runs, if that bond was already strained and its raft is too stiff. That it does crack such rafts is only tested.
-- When two rafts collide at up to 0.5 m/s, nothing is chipped, and they freeze unless their plates are still wet. Any faster, they don't freeze, and just the two plates that met lose some edge, if they have any. Working out who touches, and how fast, is only tested.
-- No plate ever changes hands, and only `melt` removes one. No move breaks a bond but the one that it cuts, or those of the plate that it melts.
-- While you're in the bay, nobody else can melt or nudge your plate, or cut a bond between two of yours. You can always melt your own.
-- The map's list has a line for every raft of two or more plates, every strained bond and every seal. Its picture has a label for every plate and a `!!` for every strained bond, and nothing covers them.
-- A second always ends, and no state of the game can make it fail, short of a score of 2^63.
+- **Ice.** The slush and the plates always weigh the same in all, and what's chipped off an edge becomes rim or slush.
+- **Rafts.** The plates of a raft are joined by chains of bonds, no bond leads out of it, and every plate is in exactly one raft.
+- **Seals.** After every move and every second, the seals on each raft fit within the room and the flotation of its plates, and each lies on a plate of its own that's still there. No second ends with a seal in the water that some raft could take. A seal stays until its rest is over, as long as its plate does and its raft can carry all its seals. Each plate's room and flotation, the length of a rest, which raft a seal picks and which seals an overloaded raft keeps are only tested.
+- **Collisions.** When two rafts run into each other at up to 0.5 m/s, nothing is chipped, and they freeze unless the two plates are still wet from a knock, a crack or a cut. Any faster, they don't freeze, and just those two plates lose some edge, if they have any. Working out which plates touch, and how fast, is only tested.
+- **The swell.** A second breaks a bond only while the swell runs, if that bond was strained before the second began and its raft is too stiff. Adding up a raft's stiffness, and that the swell does crack such rafts, are only tested.
+- **Moves.** No plate ever changes hands, and only `melt` removes one. A move breaks no bond but the one that it cuts, or those of the plate that it melts. You're in the bay from joining until you leave. Meanwhile nobody else can join by your name, melt your plate, nudge a raft by it, or cut a bond between two of yours. You're never refused melting your own. That each connection plays and leaves under its own name is only tested.
+- **The map.** Its list has a line for every raft of two or more plates, every strained bond and every seal. Its picture has a label for every plate and a `!!` for every strained bond, and nothing covers them. Where they're drawn, what the lines and labels say, the line of lone plates, and framing and joining the parts are only tested.
+- **The clock.** Working out a second always ends, and no state of the game can make it panic, short of a score of 2^63. That doesn't cover running out of memory, and that the server runs one each second is only tested.
 
-Motion, the map, scores and the protocol are only tested. A command's lookups and arithmetic are checked at run time, where a failure undoes that one move.
+Motion, scores, the news and the protocol are only tested.
+
+A command's own lookups and arithmetic are checked at run time, and so is that the map has room for its marks and letters for its rafts. A failure there undoes the move and ends that one connection.
 
 ## The code
-In src/, `sea`, `plates`, `bonds`, `ice` and `rafts` are what the bay is made of. `motion`, `swell` and `seals` are what happens in it, and `bay` runs them. `game` adds the players, `commands` and `chart` are what they type and see, and `talk` and `main` serve it.
+In src/, `sea`, `plates`, `bonds`, `ice` and `rafts` are what the bay is made of. `motion`, `swell` and `seals` are what happens in it, and `bay` runs them. `game` adds the players, `commands` is what they type, `chart` and `canvas` are what they see, and `talk` and `main` serve it.
