@@ -2,6 +2,7 @@ import random
 import ./building
 
 const east: Vector = vec2(1.0, 0.0)
+const north: Vector = vec2(0.0, -1.0)
 
 fn plates_at(spots: [(Int, Int)]) -> Ice {
   var ice = Ice()
@@ -34,7 +35,7 @@ test "a gentle contact freezes and chips nothing, and the two then move as one" 
   expect run(edit ice, 15) == [:froze(Pair(1, 2))]
   expect ice.plates.all((_, plate) => plate.edge == 200)
 
-  nudge(edit ice, 2, vec2(0.0, -1.0), 1.6)
+  nudge(edit ice, 2, north, 1.6)
   expect run(edit ice, 30) == []
   expect ice.plates[1].position.y < 3.0
   expect (sea.distance(ice.plates[1].position, ice.plates[2].position) - 3.0).abs() < 0.001
@@ -79,6 +80,15 @@ test "a knock against the shore doesn't freeze on the rebound" {
   expect run(edit ice, 5) is [:knocked(_, _)]
 }
 
+test "rafts that knock don't freeze on the rebound by their other plates" {
+  var ice = plates_at([(14, 2), (18, 2), (15, 6), (19, 6)])
+  ice.shift([1, 3], east)
+  ice.freeze(Pair(1, 2))
+  ice.freeze(Pair(3, 4))
+  nudge(edit ice, 3, north, 1.6)
+  expect run(edit ice, 5) is [:knocked(_, _)]
+}
+
 test "a round plate has nothing more to chip" {
   var ice = plates_at([(14, 11)])
   expect ice.chip(1, 151) == Chips { to_rim: 75, to_slush: 76 }
@@ -91,7 +101,7 @@ test "a plate that settles in a notch freezes to both sides" {
   ice.shift([1], vec2(1.0, 0.0))
   ice.shift([3], vec2(-0.5, 0.0))
   ice.freeze(Pair(1, 2))
-  nudge(edit ice, 3, vec2(0.0, -1.0), 0.4)
+  nudge(edit ice, 3, north, 0.4)
   _ = run(edit ice, 15)
   expect ice.bonds.size == 3
 }
