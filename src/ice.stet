@@ -131,7 +131,7 @@ pub fn Ice.has_bond(self, pair: Pair) -> Bool { @bonds.any(bond => bond.pair == 
 
 pub fn Ice.freeze(edit self, pair: Pair) {
   require @plates.has(pair.low), @plates.has(pair.high)
-  proved require not @has_bond(pair)
+  proved require not @has_bond(pair), not @is_wet(pair)
 
   @bonds.push(Bond { pair })
 }

@@ -135,6 +135,14 @@ spec fn chips_just(pair: Pair, before: Ice, after: Ice) -> Bool {
   }
 }
 
+spec fn cannot_freeze(ice: Ice, one: Raft, other: Raft) -> Bool {
+  every pair: Pair {
+    if one.has(pair.low) and other.has(pair.high) or one.has(pair.high) and other.has(pair.low) {
+      ice.is_wet(pair)
+    }
+  }
+}
+
 fn collide(edit ice: Ice, collision: Collision) -> Event? {
   proved require ice.has_plates(collision.pair), not ice.has_bond(collision.pair)
   proved require collision.low.is_in(ice), collision.high.is_in(ice)
@@ -154,6 +162,9 @@ fn collide(edit ice: Ice, collision: Collision) -> Event? {
   }
 
   claim if is_closing and speed > 0.5 { chips_just(collision.pair, old ice, ice) }
+
+  // Rafts that knock can't freeze on the rebound, by any of their plates.
+  claim if is_closing and speed > 0.5 { cannot_freeze(ice, collision.low, collision.high) }
 
   Collision { pair, low, high, normal, overlap } = collision
   approach = collision.approach(ice)

@@ -89,6 +89,31 @@ test "rafts that knock don't freeze on the rebound by their other plates" {
   expect run(edit ice, 5) is [:knocked(_, _)]
 }
 
+test "in crowded play, no two rafts freeze within 5 s of knocking" {
+  seed = u64(each(0..12))
+  var bay = building.full_bay(seed), rng = random.new(seed), knocks = List<(Int, Raft, Raft)>()
+  spot = vec2(36.0 * rng.float(), 22.0 * rng.float())
+  for second in 0..90 {
+    building.herd(edit bay, edit rng, spot)
+    before = copy bay.ice
+    bay.run_one_second()
+    for event in bay.take_events() {
+      if event is :knocked(pair, _) {
+        knocks.push((second, rafts.around(before, pair.low), rafts.around(before, pair.high)))
+      }
+
+      :froze(Pair { low, high }) = event else continue
+      for (knocked_at, one, other) in knocks {
+        if one.has(low) and other.has(high) or one.has(high) and other.has(low) {
+          expect second - knocked_at >= 5
+        }
+      }
+    }
+  }
+
+  expect knocks.size > 0 and bay.ice.bonds.size > 0
+}
+
 test "a round plate has nothing more to chip" {
   var ice = plates_at([(14, 11)])
   expect ice.chip(1, 151) == Chips { to_rim: 75, to_slush: 76 }
