@@ -24,7 +24,7 @@
 - Anyone may nudge, cut or melt the plates of a player who has left.
 - Points are kept while their player is in the bay or has a plate in it.
 - Plates of one raft freeze together across a gap of up to 0.7 m.
-- Two plates can't freeze together for 5 s after a knock, 20 s after a crack and 60 s after a cut.
+- Two rafts that knock can't freeze together for 5 s, by any of their plates. A bond can't freeze again for 20 s after a crack, and 60 s after a cut.
 - A swell is announced 30 s ahead and runs for 20 s. Strain eases once a raft is supple or the sea is calm.
 - A seal takes the raft with the least spare room that will do, and swims away after four minutes without one. No seal arrives while one of its kind is looking.
 - If a raft can't carry its seals any more, those that came to the bay first keep their places. The others slide off, and their rests start over. So does a seal whose own plate is melted.

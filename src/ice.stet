@@ -173,9 +173,26 @@ pub fn Ice.set_velocity(edit self, numbers: [Number], velocity: Vector) {
 
 pub fn Ice.is_wet(self, pair: Pair) -> Bool { @wet.has(pair) }
 
+pub spec fn Ice.is_wet_between(self, ones: [Number], others: [Number]) -> Bool {
+  every one in ones {
+    every other in others { one == other or @is_wet(Pair(one, other)) }
+  }
+}
+
 // Keeps two plates from freezing together for at least this long.
 pub fn Ice.splash(edit self, pair: Pair, seconds: Int) {
   @wet[pair] = max(seconds, @wet.get(pair) else 0)
+}
+
+// Keeps every plate of one group from freezing to any of another.
+pub fn Ice.splash_between(edit self, ones: [Number], others: [Number], seconds: Int) {
+  claim @is_wet_between(ones, others)
+
+  for one in ones {
+    for other in others {
+      if one != other { @splash(Pair(one, other), seconds) }
+    }
+  }
 }
 
 pub fn Ice.age_one_second(edit self) {

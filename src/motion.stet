@@ -135,14 +135,6 @@ spec fn chips_just(pair: Pair, before: Ice, after: Ice) -> Bool {
   }
 }
 
-spec fn cannot_freeze(ice: Ice, one: Raft, other: Raft) -> Bool {
-  every pair: Pair {
-    if one.has(pair.low) and other.has(pair.high) or one.has(pair.high) and other.has(pair.low) {
-      ice.is_wet(pair)
-    }
-  }
-}
-
 fn collide(edit ice: Ice, collision: Collision) -> Event? {
   proved require ice.has_plates(collision.pair), not ice.has_bond(collision.pair)
   proved require collision.low.is_in(ice), collision.high.is_in(ice)
@@ -164,7 +156,9 @@ fn collide(edit ice: Ice, collision: Collision) -> Event? {
   claim if is_closing and speed > 0.5 { chips_just(collision.pair, old ice, ice) }
 
   // Rafts that knock can't freeze on the rebound, by any of their plates.
-  claim if is_closing and speed > 0.5 { cannot_freeze(ice, collision.low, collision.high) }
+  claim if is_closing and speed > 0.5 {
+    ice.is_wet_between(collision.low.plates, collision.high.plates)
+  }
 
   Collision { pair, low, high, normal, overlap } = collision
   approach = collision.approach(ice)
@@ -186,7 +180,7 @@ fn collide(edit ice: Ice, collision: Collision) -> Event? {
   rebound = closing_speed * (1.0 + bounce)
   ice.set_velocity(low.plates, low.velocity(ice) + low_recoil * rebound)
   ice.set_velocity(high.plates, high.velocity(ice) + high_recoil * rebound)
-  if contact is :knock(mass) { knock(edit ice, pair, mass) } else { none }
+  if contact is :knock(mass) { knock(edit ice, collision, mass) } else { none }
 }
 
 fn freeze_if_dry(edit ice: Ice, pair: Pair) -> Event? {
@@ -198,12 +192,14 @@ fn freeze_if_dry(edit ice: Ice, pair: Pair) -> Event? {
   :froze(pair)
 }
 
-fn knock(edit ice: Ice, pair: Pair, mass: Size) -> Event {
-  proved require ice.has_plates(pair)
-  claim if mass > 0 { chips_just(pair, old ice, ice) }
+fn knock(edit ice: Ice, collision: Collision, mass: Size) -> Event {
+  proved require ice.has_plates(collision.pair)
+  claim if mass > 0 { chips_just(collision.pair, old ice, ice) }
+  claim ice.is_wet_between(collision.low.plates, collision.high.plates)
 
+  pair = collision.pair
   low = ice.chip(pair.low, mass)
   high = ice.chip(pair.high, mass)
-  ice.splash(pair, wet_after_knock)
+  ice.splash_between(collision.low.plates, collision.high.plates, wet_after_knock)
   :knocked(pair, Chips { to_rim: low.to_rim + high.to_rim, to_slush: low.to_slush + high.to_slush })
 }

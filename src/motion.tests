@@ -166,11 +166,13 @@ test "a new plate isn't wet because an old one with its number was" {
 
 test "a knock wets its plates for 5 s, and doesn't shorten a longer wait" {
   var ice = plates_at([(14, 11), (19, 11)])
-  _ = knock(edit ice, Pair(1, 2), 40)
+  (low, high) = (rafts.around(ice, 1), rafts.around(ice, 2))
+  collision = Collision { pair: Pair(1, 2), low, high, normal: east, overlap: 0.0 }
+  _ = knock(edit ice, collision, 40)
   expect building.seconds_wet(ice, Pair(1, 2)) == 5
 
   ice.splash(Pair(1, 2), 60)
-  _ = knock(edit ice, Pair(1, 2), 40)
+  _ = knock(edit ice, collision, 40)
   expect building.seconds_wet(ice, Pair(1, 2)) == 60
 }
 
