@@ -39,6 +39,14 @@ test "a seal slides off when the swell cracks its raft" {
   expect happened.has(:slid_off(:weddell, 1)) and not happened.has(:rested(:weddell, 1))
 }
 
+test "the swell cracks a square raft that's adrift" {
+  var ice = hard_grid(2, 2)
+  ice.shift([1, 2, 3, 4], vec2(11.9, 0.0))
+  swell = Swell { wavelength: 120, is_running: true, seconds_left: 20 }
+  var bay = Bay { ..Bay(1, ice), swell }
+  expect bay.run(20).count(event => event is :cracked(_)) == 2
+}
+
 test "a seal slides off at once when its raft is cut or melted" {
   var bay = bay_with(:fur, grid(2))
   if each(true, false) { bay.cut(Pair(1, 2)) } else { bay.melt(each(1, 2)) }
