@@ -74,3 +74,33 @@ test "strain eases in a calm sea, even on a stiff raft" {
   for _ in 0..18 { expect Swell { wavelength: 120 }.flex(edit ice) == [] }
   expect ice.bonds.all(bond => bond.strain == 0)
 }
+
+test "a swell cracks every raft that's too stiff, in the same way however it drifts" (seed: u64) {
+  var rng = random.new(seed)
+  before = random_rafts(edit rng)
+  swell = Swell(edit rng)
+
+  var still = copy before, adrift = copy before, happened = List<Event>()
+  for _ in 0..20 {
+    adrift.shift(adrift.plates.keys(), vec2(rng.float(), rng.float()) * 0.4)
+    happened += ride(edit adrift, swell.wavelength, 1)
+  }
+
+  expect happened == ride(edit still, swell.wavelength)
+  for raft in rafts.all(before) {
+    is_split = rafts.around(adrift, raft.plates[0]).plates.size < raft.plates.size
+    expect is_split == (raft.stiffness(before) * swell.wavelength > 1200)
+  }
+}
+
+// A grid with some of its plates melted, at one of 24 slants.
+fn random_rafts(edit rng: Rng) -> Ice {
+  var ice = hard_grid(rng.between(2, 4), rng.between(2, 4))
+  angle = F64(15 * rng.below(24)).to_radians()
+  for number, plate in copy ice.plates {
+    ice.shift([number], plate.position.rotate(vec2(angle.cos(), angle.sin())) - plate.position)
+    if rng.below(5) == 0 { ice.melt(number) }
+  }
+
+  ice
+}
