@@ -16,6 +16,10 @@ const wet_after_crack = 20
 
 const easing = 5  // the strain that an unloaded bond loses in a second
 
+// A regular raft has lengths that are equal. This extra centimeter settles such a tie, where
+// rounding would settle it now one way and now the other as the raft drifts.
+const tie_breaker = 0.01
+
 pub type Wavelength = Int where 40 <= it <= 120
 
 // `seconds_left` is the time until the swell starts, or until it ends if it's running.
@@ -102,9 +106,7 @@ fn crosses_middle(ice: Ice, raft: Raft, bond: Bond) -> Bool {
   proved require raft.is_in(ice), raft.plates.size > 0, ice.has_plates(bond.pair)
 
   axis = long_axis(raft.plates.map(number => ice.plates[number].position))
-
-  // The extra centimeter keeps rounding from moving a plate at the very center from side to side.
-  middle = raft.center(ice).dot(axis) + 0.01
+  middle = raft.center(ice).dot(axis) + tie_breaker
   low = ice.plates[bond.pair.low].position.dot(axis)
   high = ice.plates[bond.pair.high].position.dot(axis)
   (low < middle) != (high < middle)
@@ -120,5 +122,6 @@ fn long_axis(positions: [Vector]) -> Vector {
     most = most.max(position)
   }
 
-  if most.x - least.x >= most.y - least.y { vec2(1.0, 0.0) } else { vec2(0.0, 1.0) }
+  spread = most - least
+  if spread.x + tie_breaker >= spread.y { vec2(1.0, 0.0) } else { vec2(0.0, 1.0) }
 }
