@@ -42,6 +42,14 @@ test "a bad name or a line that's too long ends the connection" with scenarios {
   })
 }
 
+test "a minute's silence partway through a name ends the connection" with scenarios {
+  with_server(() => {
+    _ = send("a", "an")
+    wait(60s)
+    expect write_bytes("a", "", 1s).is_closed()
+  })
+}
+
 test "a player's plates are theirs until they leave" with scenarios {
   with_server(() => {
     join("ann")
