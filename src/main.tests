@@ -42,11 +42,20 @@ test "a bad name or a line that's too long ends the connection" with scenarios {
   })
 }
 
-test "a minute's silence partway through a name ends the connection" with scenarios {
+test "a client may be silent for a minute before a name, and a player for ten inside a line"
+    with scenarios {
+  session = "ann\nbo\nwho\n"
+  said = session[..each(0..=session.size)]
+  is_player = said.contains("bo\n")
   with_server(() => {
-    _ = send("a", "an")
-    wait(60s)
-    expect write_bytes("a", "", 1s).is_closed()
+    join("ann")
+    _ = send("bo", said)
+    wait((if is_player { 10m } else { 1m }) - 5s)
+    expect not write_bytes("bo", "", 1s).is_closed()
+
+    wait(10s)
+    is_watching = is_player and said.ends_with("\n")
+    expect write_bytes("bo", "", 1s).is_closed() != is_watching
   })
 }
 
