@@ -31,4 +31,4 @@
 - On the map, a plate's label or a `!!` that would overlap another moves to the nearest free place. A `+` may be covered.
 - News of bonds and knocks goes to those with plates in the rafts concerned. News of seals and the swell goes to everyone.
 - Names are 1 to 16 letters or digits, and case doesn't matter in them or in commands.
-- The server holds 200 connections. It hangs up on a bad name, a minute's silence before a name, a line over 256 bytes, or 64 KB of news that it couldn't send.
+- The server holds 200 connections. It hangs up on a bad name, a minute's silence before a whole name, ten minutes' silence partway through a command, a line over 256 bytes, a minute in which a client takes none of what's waiting for it, or 64 KB of news that it couldn't send.

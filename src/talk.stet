@@ -14,7 +14,6 @@ const max_players = 200
 pub const options: listener.Options = listener.Options {
   max_connections: max_players,
   files_per_connection: 0,
-  read_timeout: 10m,
   shutdown_timeout: 4s,
   limits: tasks.Limits { cpu: :per_slice(10s), memory: 32 << 20 },
 }
@@ -31,6 +30,7 @@ pub fn handle_connection(edit connection: listener.Connection) {
 
   // A player may only want to watch. TCP keepalive drops one who has gone.
   connection.idle_timeout = forever
+  connection.read_timeout = 10m  // for the rest of a line
   loop {
     news = shared_state.change(Shared, (game, _) => game.take_news(player.name))
     connection.send(news.text)
