@@ -42,6 +42,11 @@ pub type Bay {
   claim every method except [start, melt] { has_same_plates(old @ice, @ice) }
   claim every method except [cut, melt, run_one_second] { keeps_bonds(old @ice, @ice) }
 
+  // Only a nudge or time can move or chip a plate.
+  claim every method except [nudge, run_one_second] {
+    every number: Number { ice.is_untouched(old @ice, @ice, number) }
+  }
+
   // A move's news can be passed on even if the move has melted a plate.
   claim every method except [run_one_second] { events.need_no_more(old @happened, @happened) }
 
@@ -83,6 +88,9 @@ pub fn Bay.start(edit self, owner: Str, position: Vector) -> Number {
 
 pub fn Bay.nudge(edit self, number: Number, heading: Vector, speed: F64) {
   require @ice.plates.has(number)
+  claim every other: Number {
+    ice.is_untouched(old @ice, @ice, other) or rafts.around(old @ice, number).has(other)
+  }
 
   motion.nudge(edit @ice, number, heading, speed)
   seals.settle(edit @seals, rafts.all(@ice), edit @happened)

@@ -5,7 +5,7 @@ import ./bay { Bay, cracks_fairly, wet_after_cut }
 import ./bonds { Pair }
 import ./commands { Aim, Move }
 import ./events { Event }
-import ./ice { Ice, has_same_plates, keeps_bonds }
+import ./ice { Ice, has_same_plates, is_untouched, keeps_bonds }
 import ./plates { Number }
 import ./players { Outbox, Players }
 import ./rafts
@@ -41,6 +41,17 @@ spec fn respects_plates(before: Game, after: Ice, player: Str, move: Move) -> Bo
   every number, _ in before.bay.ice.plates {
     after.owner_of(number) == before.bay.ice.owner_of(number)
       or move == :melt(number) and before.may_handle(player, number)
+  }
+}
+
+// A plate that stays is just as it was, unless the player nudges its raft by a plate that they may.
+spec fn pushes_fairly(before: Game, after: Ice, player: Str, move: Move) -> Bool {
+  every number: Number {
+    is_untouched(before.bay.ice, after, number) or match move {
+      :nudge(handled, _, _) =>
+        before.may_handle(player, handled) and rafts.around(before.bay.ice, handled).has(number)
+      :start(_) | :cut(_, _) | :melt(_) => false
+    }
   }
 }
 
@@ -148,6 +159,7 @@ fn describe_plates(numbers: [Number]) -> Text {
 pub fn Game.play(edit self, edit tx: Tx, player: Str, move: Move) -> Text {
   claim respects_plates(old self, @bay.ice, player, move)
   claim respects_bonds(old self, @bay.ice, player, move)
+  claim pushes_fairly(old self, @bay.ice, player, move)
   claim if move is :nudge(number, _, _) and succeeds { (old self).may_handle(player, number) }
 
   // Whoever may melt a plate can do so.
@@ -163,6 +175,7 @@ pub fn Game.play(edit self, edit tx: Tx, player: Str, move: Move) -> Text {
 fn Game.apply(edit self, player: Str, move: Move) -> Text {
   claim respects_plates(old self, @bay.ice, player, move)
   claim respects_bonds(old self, @bay.ice, player, move)
+  claim pushes_fairly(old self, @bay.ice, player, move)
 
   match move {
     :start(position) => {

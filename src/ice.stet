@@ -74,6 +74,15 @@ pub spec fn have_only_moved(before: Map<Number, Plate>, after: Map<Number, Plate
   }
 }
 
+// If the plate is there both before and after, nothing about it has changed.
+pub spec fn is_untouched(before: Ice, after: Ice, number: Number) -> Bool {
+  if before.plates.get(number) is some(was) and after.plates.get(number) is some(now) {
+    identical(now, was)
+  } else {
+    true
+  }
+}
+
 pub fn Ice.new() -> Ice { Ice {} }
 
 // Gathers slush into a new plate, which takes the lowest free number.
@@ -167,6 +176,7 @@ pub fn Ice.shift(edit self, numbers: [Number], offset: Vector) {
 pub fn Ice.set_velocity(edit self, numbers: [Number], velocity: Vector) {
   proved require every number in numbers { @plates.has(number) }
   claim have_only_moved(old @plates, @plates)
+  claim every number: Number { numbers.has(number) or is_untouched(old self, self, number) }
 
   for number in numbers { @plates[number].velocity = velocity }
 }
