@@ -160,6 +160,8 @@ pub fn Ice.replace_bond(edit self, replacement: Bond) {
 pub fn Ice.chip(edit self, number: Number, mass: Size) -> Chips {
   require @plates.has(number)
   claim @slush == old @slush + result.to_slush
+  claim @plates[number].rim == old @plates[number].rim + result.to_rim
+  claim result.to_rim + result.to_slush == min(mass, old @plates[number].edge)
 
   chips = @plates[number].chip(mass)
   @slush += chips.to_slush

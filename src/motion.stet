@@ -66,6 +66,9 @@ fn drift(edit ice: Ice, raft: Raft) {
   proved require raft.is_in(ice)
   claim breaks_nothing(old ice, ice)
 
+  // Neither the water nor the shore does a plate any harm.
+  claim have_only_moved(old ice.plates, ice.plates)
+
   current = sea.current(raft.center(ice))
   velocity = current + (raft.velocity(ice) - current) * speed_kept_per_step
   moved = slide(edit ice, raft, velocity / F64(steps_per_second))
