@@ -1,5 +1,5 @@
 import ./building
-import ./commands { Direction }
+import ./commands { Direction, Strength }
 
 // Ann and Bo are in the bay, and own these plates by turns.
 fn game_with(spots: [(Int, Int)]) -> Game {
@@ -51,4 +51,11 @@ test "the compass runs clockwise from the top of the map" {
 test "a nudge to two plates aims between them" {
   game = game_with([(10, 15), (7, 5), (13, 5)])
   expect heading(game.bay.ice, 1, :between(2, 3)) == vec2(0.0, -1.0)
+}
+
+test "a lone plate sets off at the speed of its nudge" {
+  (strength, speed) = each((Strength.soft, 0.4), (Strength.firm, 0.8), (Strength.hard, 1.6))
+  var game = game_with([(18, 11)])
+  _ = game.apply("ann", :nudge(1, :compass(:e), strength))
+  expect sea.distance(game.bay.ice.plates[1].velocity, vec2(speed, 0.0)) < 1e-9
 }

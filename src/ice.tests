@@ -28,3 +28,10 @@ test "the slush makes forty fresh plates" {
   expect ice.slush == 0
   expect ice.start("ann", vec2(34.0, 20.0)) fails :no_slush
 }
+
+test "a plate's room shrinks once half its edge is gone, and its rim floats more" {
+  (chipped, room, flotation) = each((0, 6, 70), (90, 6, 110), (100, 5, 115), (200, 5, 160))
+  var ice = Ice {}
+  _ = ice.chip(ice.start("ann", vec2(5.0, 5.0)), chipped)
+  expect (ice.plates[1].room(), ice.plates[1].flotation()) == (room, flotation)
+}

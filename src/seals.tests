@@ -10,10 +10,17 @@ fn places(kinds: [Kind], afloat: [Raft]) -> List<Number?> {
 }
 
 test "a seal needs both the room and the flotation" {
-  expect places([:weddell], [raft(1, 20, 450)]) == [1]
-  expect places([:weddell], [raft(1, 19, 450)]) == [none]
-  expect places([:weddell], [raft(1, 20, 449)]) == [none]
-  expect places([:fur], []) == [none]
+  (kind, room, weight) = each(
+    (Kind.fur, 8, 100),
+    (Kind.ross, 12, 190),
+    (Kind.crabeater, 15, 280),
+    (Kind.weddell, 20, 450),
+    (Kind.elephant, 35, 1100),
+  )
+  expect places([kind], [raft(1, room, weight)]) == [1]
+  expect places([kind], [raft(1, room - 1, weight)]) == [none]
+  expect places([kind], [raft(1, room, weight - 1)]) == [none]
+  expect places([kind], []) == [none]
 }
 
 test "the seals that are aboard count against a newcomer" {
@@ -42,4 +49,8 @@ test "one seal of each kind comes looking, and no more" {
   var seals = List<Seal>(), rng = random.new(1), happened = List<Event>()
   for _ in 0..20 { arrive(edit seals, edit rng, edit happened) }
   expect Kind.all.all(kind => seals.count(seal => seal.kind == kind) == 1)
+}
+
+test "the snuggest raft is the one with the least room to spare, however large it is" {
+  expect places([:weddell, :fur], [raft(1, 12, 140), raft(11, 30, 600)]) == [11, 12]
 }

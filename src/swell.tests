@@ -104,3 +104,10 @@ fn random_rafts(edit rng: Rng) -> Ice {
 
   ice
 }
+
+test "even the stiffest raft is warned five seconds before it cracks" {
+  var ice = hard_grid(8, 4)
+  expect ride(edit ice, 120, 2).has(:strained(Pair(4, 5)))
+  expect ride(edit ice, 120, 4) == []
+  expect ride(edit ice, 120, 1).has(:cracked(Pair(4, 5)))
+}
