@@ -2,8 +2,9 @@
 
 ## Open questions
 - Should the bay outlive the server? The spec doesn't say, so nothing is saved, and a restart gives open water.
-- Should names have passwords? The spec has no accounts, so whoever gives a name that isn't in use is that player.
+- Should names have passwords? The spec has no accounts, so whoever gives a name that isn't in use is that player. So someone can take my plates and points while I'm away, and keep me from my name.
 - Should an idle player lose their plates? For now they don't, so four who stay connected with all the plates that they can get hold all the slush.
+- Should plates be able to ride over each other? The spec doesn't say. For now, a crowd that's nudged hard every second can press them together by 2 m of their 3, and those that freeze while they overlap still count their whole room.
 
 ## Rules that must always hold
 1. No ice is ever lost or made. What a knock chips off becomes rim or slush.
@@ -25,7 +26,7 @@
 - Points are kept while their player is in the bay or has a plate in it.
 - Plates of one raft freeze together across a gap of up to 0.7 m.
 - Two rafts that knock can't freeze together for 5 s, by any of their plates. A bond can't freeze again for 20 s after a crack, and 60 s after a cut.
-- A swell is announced 30 s ahead and runs for 20 s. Strain eases once a raft is supple or the sea is calm.
+- A swell is announced 30 s ahead and runs for 20 s. A raft that's as wide as it's long cracks from north to south. Strain eases once a raft is supple or the sea is calm.
 - A seal takes the raft with the least spare room that will do, and swims away after four minutes without one. No seal arrives while one of its kind is looking.
 - If a raft can't carry its seals any more, those that came to the bay first keep their places. The others slide off, and their rests start over. So does a seal whose own plate is melted.
 - On the map, a plate's label or a `!!` that would overlap another moves to the nearest free place. A `+` may be covered.
