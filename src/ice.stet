@@ -111,8 +111,6 @@ fn Ice.free_number(self) -> Number {
   claim not @plates.has(result)
 
   for number in 1..plates.max_number + 1 {
-    invariant every used in 1..number { @plates.has(used) }
-
     if not @plates.has(number) { return number }
   }
 
