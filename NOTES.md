@@ -4,7 +4,7 @@
 - Should the bay outlive the server? The spec doesn't say, so nothing is saved, and a restart gives open water.
 - Should names have passwords? The spec has no accounts, so whoever gives a name that isn't in use is that player. So someone can take my plates and points while I'm away, and keep me from my name.
 - Should an idle player lose their plates? For now they don't, so four who stay connected with all the plates that they can get hold all the slush.
-- Should plates be able to ride over each other? The spec doesn't say. For now, a crowd that's nudged hard every second can press them together by 2 m of their 3, and those that freeze while they overlap still count their whole room.
+- Should plates be able to ride over each other? The spec doesn't say. For now, a crowd that's nudged hard every second can press one most of the way over another, and those that freeze while they overlap still count their whole room.
 
 ## Rules that must always hold
 1. No ice is ever lost or made. What a knock chips off becomes rim or slush.

@@ -31,7 +31,7 @@ In a few seconds the plates freeze into a raft that a fur seal will take. An emp
 - **Ice.** The slush and the plates always weigh the same in all, and what's chipped off an edge becomes rim or slush.
 - **Rafts.** The plates of a raft are joined by chains of bonds, no bond leads out of it, and every plate is in exactly one raft.
 - **Seals.** After every move and every second, the seals on each raft fit within the room and the flotation of its plates, and each lies on a plate of its own that's still there. No second ends with a seal in the water that some raft could take. A seal stays until its rest is over, as long as its plate does and its raft can carry all its seals. Each plate's room and flotation, each seal's size, the length of a rest, which raft a seal picks and which seals an overloaded raft keeps are only tested.
-- **Collisions.** When two rafts run into each other at up to 0.5 m/s, nothing is chipped, and they freeze unless the two plates are still wet from a knock, a crack or a cut. Any faster, just those two plates lose some edge, if they have any, and every pair of plates between the rafts is left wet. A wet pair never freezes. Drifting, even into the shore, chips nothing. Which plates touch, how fast, and how long they stay wet are only tested.
+- **Collisions.** When two rafts run into each other at up to 0.5 m/s, nothing is chipped, and they freeze unless the two plates are still wet from a knock, a crack or a cut. Any faster, they don't freeze, and just those two plates lose some edge, if they have any. That leaves every pair of plates between the rafts wet, and a wet pair never freezes. Drifting, even into the shore, chips nothing. Which plates touch, how fast, and how long they stay wet are only tested.
 - **The swell.** A second breaks a bond only while the swell runs, if that bond was strained before the second began and its raft is too stiff. A raft's stiffness, each swell's limit, how long a bond is strained first, and that the swell does crack such rafts are only tested.
 - **Moves.** No plate ever changes hands, and only `melt` removes one. A nudge changes only the plates of one raft, and no other move changes a plate that stays. A move breaks no bond but the one that it cuts, or those of the plate that it melts. You're in the bay from joining until you leave. Meanwhile nobody else can join by your name, melt your plate, nudge a raft by it, or cut a bond between two of yours. You're never refused melting your own. That each connection plays and leaves under its own name is only tested.
 - **The map.** Its list has a line for every raft of two or more plates, every strained bond and every seal. Its picture has a label for every plate and a `!!` for every strained bond, and nothing covers them. Where they're drawn, what the lines and labels say, the line of lone plates, and framing and joining the parts are only tested.
