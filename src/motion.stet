@@ -197,6 +197,7 @@ fn freeze_if_dry(edit ice: Ice, pair: Pair) -> Event? {
 
 fn knock(edit ice: Ice, collision: Collision, mass: Size) -> Event {
   proved require ice.has_plates(collision.pair)
+  claim breaks_nothing(old ice, ice)
   claim if mass > 0 { chips_just(collision.pair, old ice, ice) }
   claim ice.is_wet_between(collision.low.plates, collision.high.plates)
 
