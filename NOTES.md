@@ -1,10 +1,7 @@
 # Notes
 
 ## Open questions
-- Should the bay outlive the server? The spec doesn't say, so nothing is saved, and a restart gives open water.
-- Should names have passwords? The spec has no accounts, so whoever gives a name that isn't in use is that player. So someone can take my plates and points while I'm away, and keep me from my name.
-- Should an idle player lose their plates? For now they don't, so four who stay connected with all the plates that they can get hold all the slush.
-- Should plates be able to ride over each other? The spec doesn't say. For now, a crowd that's nudged hard every second can press one most of the way over another, and those that freeze while they overlap still count their whole room.
+None.
 
 ## Rules that must always hold
 1. No ice is ever lost or made. What a knock chips off becomes rim or slush.
@@ -13,7 +10,10 @@
 4. A gentle contact freezes and a hard knock chips, never the other way round.
 5. The swell cracks only rafts that are too stiff, and never a bond that wasn't first shown as strained.
 6. The map shows every raft, every strained bond and every seal.
-7. While I'm in the bay, nobody else can melt my plates.
+7. While I'm in the bay, nobody else can melt my plates. The thaw is nobody's move.
+8. A rested seal's shares add up to exactly its points, and go only to its raft's owners. More plates in that raft never earn less, and nothing else changes a score before the thaw.
+9. A season's winners are exactly those with the most points, if anyone scored, and a result never changes afterward.
+10. The thaw comes only when the season's time is up. It loses no ice, and no plate, bond, seal or point reaches the next season.
 
 ## Other rules
 - The bay is 36 m by 22 m, and has ice for 40 fresh plates. A player may have 12 plates.
@@ -23,7 +23,9 @@
 - Nudges don't add up, and a larger raft moves more slowly.
 - A player can nudge any raft by a plate of their own, and cut any bond of such a plate.
 - Anyone may nudge, cut or melt the plates of a player who has left.
-- Points are kept while their player is in the bay or has a plate in it.
+- A season is counted in the bay's seconds, so it runs long if the server falls behind.
+- A rest ends after that second's freezing and cracking, so the seal's points go to the raft that its plate is in by then.
+- Where players are listed by name, digits come before letters, and p10 comes before p2.
 - Plates of one raft freeze together across a gap of up to 0.7 m.
 - Two rafts that knock can't freeze together for 5 s, by any of their plates. A bond can't freeze again for 20 s after a crack, and 60 s after a cut.
 - A swell is announced 30 s ahead and runs for 20 s. A raft that's as wide as it's long cracks from north to south. Strain eases once a raft is supple or the sea is calm.
