@@ -28,6 +28,20 @@ pub fn hard_grid(columns: Int, rows: Int = 1) -> Ice {
   ice
 }
 
+// One raft that winds to and fro in rows of eight, with a plate for each of these owners in turn.
+pub fn raft_of(owners: [Text]) -> Ice {
+  var ice = Ice()
+  for at, owner in owners {
+    row = at / 8
+    column = if row % 2 == 0 { at % 8 } else { 7 - at % 8 }
+    number = ice.start(owner, vec2(34.0, 20.0))
+    ice.shift([number], vec2(F64(3 * column - 30), F64(3 * row - 16)))
+    if at > 0 { bond(edit ice, Pair(number - 1, number)) }
+  }
+
+  ice
+}
+
 fn bond(edit ice: Ice, pair: Pair) {
   if not ice.has_bond(pair) { ice.freeze(pair) }
 }

@@ -93,8 +93,9 @@ pub fn hint(line: Str) -> Text {
 }
 
 const guide = """
-  Build rafts for seals. Each seal that rests for two minutes scores for
-  everyone with a plate in its raft. For a first raft, try:
+  Build rafts for seals. Each seal that rests for two minutes is worth 10 to 150
+  points, by its size. Its raft's owners share them, in proportion to their
+  plates in it. For a first raft, try:
     start 14 11
     start 19 11
     nudge 1 to 2

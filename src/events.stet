@@ -3,6 +3,7 @@ import ./bonds { Pair }
 import ./ice { Ice }
 import ./plates { Chips, Number }
 import ./seals { Kind }
+import ./shares
 import ./swell { Swell }
 
 pub type Event =
@@ -50,7 +51,9 @@ pub spec fn need_no_more(before: [Event], after: [Event]) -> Bool {
   every number: Number { need_plate(before, number) or not need_plate(after, number) }
 }
 
-pub fn Event.message(self) -> Text {
+pub fn Event.message(self, ice: Ice) -> Text {
+  proved require if self is :rested(_, number) { ice.plates.has(number) }
+
   match self {
     :froze(pair) => "Plates {pair.low} and {pair.high} freeze together."
     :knocked(pair, chips) => "Plates {pair.low} and {pair.high} knock: {describe_chips(chips)}."
@@ -62,8 +65,10 @@ pub fn Event.message(self) -> Text {
     :boarded(kind, number) => "{kind.title} hauls out on plate {number}."
     :slid_off(kind, number) =>
       "{kind.title} slides off plate {number}, with too little ice under it."
-    :rested(kind, number) =>
-      "{kind.title} leaves plate {number}, well rested. +{kind.points} to its hosts."
+    :rested(kind, number) => {
+      earned = shares.describe(shares.of_rest(kind, number, ice))
+      "{kind.title} leaves plate {number}, well rested: {earned}."
+    }
     :gave_up(kind) => "{kind.title} finds no raft, and swims away."
   }
 }

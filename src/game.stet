@@ -11,6 +11,7 @@ import ./players { Outbox, Players }
 import ./rafts
 import ./refusals { Refusal }
 import ./sea { Vector }
+import ./shares
 
 const max_plates_each = 12
 
@@ -114,12 +115,12 @@ fn Game.handle_events(edit self, edit tx: Tx, happened: [Event]) {
 
   for event in happened {
     if event is :rested(kind, number) {
-      for host in rafts.around(@bay.ice, number).owners(@bay.ice) {
-        @scores[host] = @score(host).checked_add(kind.points) else score_overflows()
+      for share in shares.of_rest(kind, number, @bay.ice) {
+        @scores[share.owner] = @score(share.owner).checked_add(share.points) else score_overflows()
       }
     }
 
-    message = event.message()
+    message = event.message(@bay.ice)
     for player in @audience(event) { @players.tell(edit tx, player, message) }
   }
 }

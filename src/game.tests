@@ -13,10 +13,10 @@ fn game_with(spots: [(Int, Int)]) -> Game {
   game
 }
 
-test "a host scores each seal's points once, however many plates they have in its raft" {
+test "a raft's only owner scores all the points of each seal that rests on it" {
   var game = Game { bay: Bay(1, building.grid(3)) }, tx = Tx.for_test()
   game.handle_events(edit tx, [:rested(:weddell, 1), :slid_off(:fur, 2), :rested(:elephant, 3)])
-  expect game.score("ann") == 20
+  expect game.score("ann") == 200
 }
 
 test "a player with no plates keeps their points until they leave" {
@@ -24,7 +24,7 @@ test "a player with no plates keeps their points until they leave" {
   game.handle_events(edit tx, [:rested(:ross, 1)])
   _ = game.play(edit tx, "ann", :melt(1))
   game.run_one_second(edit tx)
-  expect game.score("ann") == 2
+  expect game.score("ann") == 20
 
   game.leave("ann")
   game.run_one_second(edit tx)

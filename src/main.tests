@@ -185,13 +185,13 @@ test "a rested seal scores for all its hosts, who keep their points over a recon
     for name in ["cy", "bo", "ann"] { join(name) }
     _ = send("cy", "start 14 11\n")
     _ = await_news("bo", "start 19 11\nnudge 2 to 1\n", "A fur seal hauls out on plate 1.", 3m)
-    _ = await_news("bo", "", "A fur seal leaves plate 1, well rested. +1 to its hosts.", 3m)
+    _ = await_news("bo", "", "A fur seal leaves plate 1, well rested: bo +5, cy +5.", 3m)
 
     close("cy")
     wait(3s)
     join("cy")
     expect send("cy", "who\n")
-      .contains("bo: 1 point, plates 2\ncy: 1 point, plates 1\nann: 0 points, no plates\n")
+      .contains("bo: 5 points, plates 2\ncy: 5 points, plates 1\nann: 0 points, no plates\n")
 
     _ = send("cy", "melt 1\n")
     close("cy")

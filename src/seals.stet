@@ -12,11 +12,11 @@ const mean_time_between_arrivals = 15
 
 // Weight is in kilograms, and room in square meters.
 pub table Kind | title: Str         | weight: Int | room: Int | points: Int {
-  fur          | "A fur seal"       | 100         | 8         | 1
-  ross         | "A Ross seal"      | 190         | 12        | 2
-  crabeater    | "A crabeater seal" | 280         | 15        | 3
-  weddell      | "A Weddell seal"   | 450         | 20        | 5
-  elephant     | "An elephant seal" | 1100        | 35        | 15
+  fur          | "A fur seal"       | 100         | 8         | 10
+  ross         | "A Ross seal"      | 190         | 12        | 20
+  crabeater    | "A crabeater seal" | 280         | 15        | 30
+  weddell      | "A Weddell seal"   | 450         | 20        | 50
+  elephant     | "An elephant seal" | 1100        | 35        | 150
 }
 
 // `plate` is where it lies, or none while it swims. It leaves when `seconds_left` runs out.

@@ -21,7 +21,7 @@ test "bonds harden for two minutes" {
 test "a swell is announced, runs and ends" {
   var rng = random.new(1), swell = Swell { wavelength: 80 }, news = List<(Int, Text)>()
   for second in 1..=150 {
-    if swell.run_one_second(edit rng) is some(event) { news.push((second, event.message())) }
+    if swell.run_one_second(edit rng) is some(event) { news.push((second, event.message(Ice()))) }
   }
 
   expect news == [
