@@ -3,6 +3,7 @@ import shared_state { SharedState, Tx, Visitor }
 import vectors { vec2 }
 import ./bay { Bay, cracks_fairly, wet_after_cut }
 import ./bonds { Pair }
+import ./chart
 import ./commands { Aim, Move }
 import ./events { Event }
 import ./ice { Ice, has_same_plates, is_untouched, keeps_bonds }
@@ -11,6 +12,7 @@ import ./players { Outbox, Players }
 import ./rafts
 import ./refusals { Refusal }
 import ./sea { Vector }
+import ./seasons { Season }
 import ./shares
 
 const max_plates_each = 12
@@ -19,6 +21,7 @@ pub shared port Shared = SharedState<Game>
 
 pub type Game {
   pub readonly bay: Bay,
+  pub readonly season: Season = Season(),
   pub readonly players: Players = Players(),
   scores: Map<Text, Int> = Map(),
 }
@@ -71,8 +74,8 @@ spec fn respects_bonds(before: Game, after: Ice, player: Str, move: Move) -> Boo
 
 fn Game.visit_tables(edit self, edit visitor: Visitor) { @players.visit_tables(edit visitor) }
 
-pub fn new(seed: u64) -> SharedState<Game> {
-  shared_state.new(Game { bay: Bay(seed) }, Game.visit_tables)
+pub fn new(seed: u64, season_length: seasons.Length) -> SharedState<Game> {
+  shared_state.new(Game { bay: Bay(seed), season: Season(season_length) }, Game.visit_tables)
 }
 
 // Returns false if someone in the bay has that name.
@@ -98,11 +101,16 @@ pub fn Game.run_one_second(edit self, edit tx: Tx) {
   claim cracks_fairly(old @bay, @bay)
 
   // No state of the game can stop its clock.
-  claim never panics except [score_overflows]
+  claim never panics except [score_overflows, seasons.count_overflows]
   claim terminates
 
   @bay.run_one_second()
   @handle_events(edit tx, @bay.take_events())
+  if @season.seconds_left == 1 {
+    @season.end()
+  } else if @season.count_down() is some(warning) {
+    @players.tell_all(edit tx, warning)
+  }
 
   // Forgetting those who left nothing behind keeps the scores from growing without end.
   owners = @bay.ice.plates.map((_, plate) => plate.owner)
@@ -135,6 +143,8 @@ fn Game.audience(self, event: Event) -> List<Text> {
   owners.union(rafts.around(@bay.ice, pair.high).owners(@bay.ice)).keys()
 }
 
+pub fn Game.map(self) -> Text { "{chart.map(@bay)}\n{@season.describe()}" }
+
 // Lists those who are in the bay, best first.
 pub fn Game.standings(self) -> Text {
   ranked = @players.names().sorted().sorted_by(player => -@score(player))
@@ -143,7 +153,7 @@ pub fn Game.standings(self) -> Text {
     "{player}: {points}, {describe_plates(@plates_of(player))}"
   })
 
-  lines.join("\n")
+  ([@season.describe()] + lines).join("\n")
 }
 
 fn Game.score(self, player: Str) -> Int { @scores.get(player) else 0 }

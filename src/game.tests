@@ -59,3 +59,40 @@ test "a lone plate sets off at the speed of its nudge" {
   _ = game.apply("ann", :nudge(1, :compass(:e), strength))
   expect sea.distance(game.bay.ice.plates[1].velocity, vec2(speed, 0.0)) < 1e-9
 }
+
+// Ann is alone in an empty bay.
+fn game_of_seasons(length: seasons.Length) -> Game {
+  var game = Game { bay: Bay(1), season: Season(length) }
+  _ = game.join("ann")
+  game
+}
+
+// Runs the game, and returns the lines with `topic` that ann hears, and after which second.
+fn Game.run(edit self, seconds: Int, topic: Str = "") -> List<(Int, Text)> {
+  var tx = Tx.for_test(), heard = List<(Int, Text)>()
+  for second in 1..=seconds {
+    @run_one_second(edit tx)
+    news = @take_news("ann").text
+    for line in news.lines() {
+      if line.contains(topic) { heard.push((second, line)) }
+    }
+  }
+
+  heard
+}
+
+test "the thaw is announced 120 s and 10 s ahead" {
+  length = seasons.Length(each(121, 1200, 7200))
+  var game = game_of_seasons(length)
+  expect game.run(length, "thaw comes")
+    == [(length - 120, "* The thaw comes in 120 s."), (length - 10, "* The thaw comes in 10 s.")]
+}
+
+test "each season of 120 s or less gets only the later warning" {
+  length = seasons.Length(each(30, 119, 120))
+  var game = game_of_seasons(length)
+  for number in 1..=3 {
+    expect game.map().ends_with("\nSeason {number} ends in {length} s.")
+    expect game.run(length, "thaw comes") == [(length - 10, "* The thaw comes in 10 s.")]
+  }
+}

@@ -1,4 +1,4 @@
-// nursery --listen HOST:PORT [--seed N]
+// nursery --listen HOST:PORT [--season SECONDS] [--seed N]
 //
 // The Pancake Ice Nursery: one freezing bay, shared by everyone who connects.
 
@@ -8,17 +8,19 @@ import shared_state
 import tasks
 import server/listener
 import ./game { Shared }
+import ./seasons
 import ./talk
 
 data Options is cli.Cli {
-  listen: net.Address,  // where players connect
-  seed: u64?,           // makes the dice for the swell and the seals repeatable
+  listen: net.Address,                              // where players connect
+  season: seasons.Length = seasons.default_length,  // a season's length in seconds
+  seed: u64?,                                       // makes the swell and the seals repeatable
 }
 
 // The exit code is 2 for a bad option, and 1 for any other failure.
 fn main() {
-  Options { listen: address, seed } = cli.read<Options>("nursery")
-  with Shared = game.new(seed else Random.bytes(8).load_le64(0)) {
+  Options { listen: address, season, seed } = cli.read<Options>("nursery")
+  with Shared = game.new(seed else Random.bytes(8).load_le64(0), season) {
     has_listened = listener.serve(
       address.host,
       address.port,

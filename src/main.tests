@@ -6,6 +6,11 @@ fn with_server(scenario: fn()) {
   scenarios.run(main, settings: ["--listen", "127.0.0.1:8090", "--seed", "1"], scenario)
 }
 
+fn with_seasons_of(length: Str, scenario: fn()) {
+  settings = ["--listen", "127.0.0.1:8090", "--seed", "1", "--season", length]
+  scenarios.run(main, settings: settings, scenario)
+}
+
 // Sends text on the named connection, which stays open, and returns what arrives within a second.
 fn send(connection: Str, text: Str) -> Text {
   write_bytes(connection, text, 1s).bytes().utf8_lossy()
@@ -198,5 +203,30 @@ test "a rested seal scores for all its hosts, who keep their points over a recon
     wait(3s)
     join("cy")
     expect send("cy", "who\n").contains("cy: 0 points, no plates\n")
+  })
+}
+
+test "a season lasts 1200 s by default, as the map and the scores say" with scenarios {
+  with_server(() => {
+    join("ann")
+    expect send("ann", "map\n").ends_with("\nSlush: 28000 kg.\nSeason 1 ends in 1200 s.\n")
+    expect send("ann", "who\n") == "Season 1 ends in 1200 s.\nann: 0 points, no plates\n"
+  })
+}
+
+test "seasons of the length that was asked for run even in an empty bay" with scenarios {
+  (length, line) = each(("30", "Season 3 ends in 25 s.\n"), ("7200", "Season 1 ends in 7135 s.\n"))
+  with_seasons_of(length, () => {
+    wait(65s)
+    join("ann")
+    expect send("ann", "who\n").starts_with(line)
+  })
+}
+
+test "a bad length of season exits with 2, without listening" with scenarios {
+  length = each("29", "7201", "soon", "-30", "30.5", "30s")
+  scenarios.run(main, autostart: false, () => {
+    ended = scenarios.run_command("--listen 127.0.0.1:8090 --season {length}")
+    expect ended.exit_code == 2 and ended.stdout == "" and ended.stderr.contains("--season")
   })
 }

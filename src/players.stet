@@ -43,6 +43,10 @@ pub fn Players.tell(edit self, edit tx: Tx, name: Str, news: Str) {
   tx.wake_all(news_for(name))
 }
 
+pub fn Players.tell_all(edit self, edit tx: Tx, news: Str) {
+  for name in @names() { @tell(edit tx, name, news) }
+}
+
 pub fn Players.has_news(self, name: Str) -> Bool { @outboxes.at(name).text != "" }
 
 pub fn Players.take_news(edit self, name: Str) -> Outbox {

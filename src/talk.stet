@@ -75,7 +75,7 @@ fn admit(edit connection: listener.Connection) -> Player? {
 fn answer(player: Str, command: Command) -> Text {
   match command {
     :move(move) => shared_state.change(Shared, (game, tx) => game.play(edit tx, player, move))
-    :map => shared_state.read(Shared, game => chart.map(game.bay))
+    :map => shared_state.read(Shared, game => game.map())
     :look(number) => shared_state.read(Shared, game => chart.look(game.bay, number))
     :who => shared_state.read(Shared, game => game.standings())
     :help => commands.help()
