@@ -39,8 +39,8 @@ pub type Bay {
   }
 
   // Only these methods can add or remove a plate, or break a bond. Each says which.
-  claim every method except [start, melt] { has_same_plates(old @ice, @ice) }
-  claim every method except [cut, melt, run_one_second] { keeps_bonds(old @ice, @ice) }
+  claim every method except [start, melt, thaw] { has_same_plates(old @ice, @ice) }
+  claim every method except [cut, melt, run_one_second, thaw] { keeps_bonds(old @ice, @ice) }
 
   // Only a nudge or time can move or chip a plate.
   claim every method except [nudge, run_one_second] {
@@ -122,6 +122,23 @@ pub fn Bay.run_one_second(edit self) {
   @happened += @swell.flex(edit @ice)
   if @swell.run_one_second(edit @rng) is some(event) { @happened.push(event) }
   seals.run_one_second(edit @seals, rafts.all(@ice), edit @rng, edit @happened)
+}
+
+// All the ice is slush, and no seal is left.
+pub spec fn Bay.is_open_water(self) -> Bool {
+  @ice.plates.is_empty()
+    and @ice.bonds.is_empty()
+    and @ice.slush == ice.total_mass
+    and @seals.is_empty()
+}
+
+// Melts every plate, sends every seal away and calms the sea. None of that is an event.
+pub fn Bay.thaw(edit self) {
+  claim @is_open_water()
+
+  @ice = Ice()
+  @seals = []
+  @swell = Swell(edit @rng)
 }
 
 // Returns what has happened since the last call.

@@ -105,6 +105,10 @@ const guide = """
   rimmed plate floats far more. Bonds harden with age, and the swell cracks a
   raft that has grown too stiff, so cut the bonds that it can spare.
 
+  Each season ends in a thaw, when every plate melts and every seal leaves.
+  Whoever has the most points wins, even if they're away, and the next season
+  starts with every score at 0. The map and who show how long is left.
+
   On the map: \{jagged} [worn] (round) plates, A1 is plate 1 in raft A,
   + bond, !! strained bond, @ seal, > current, ~~~~ swell. "8/12 m2, 100/140 kg"
   is how much of a raft's room and flotation its seals take up.

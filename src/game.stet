@@ -23,10 +23,9 @@ pub type Game {
   pub readonly bay: Bay,
   pub readonly season: Season = Season(),
   pub readonly players: Players = Players(),
-  scores: Map<Text, Int> = Map(),
 }
-  // Only a move can take a plate away, and only a move or the swell can break a bond.
-  claim every pub method except [play] { has_same_plates(old @bay.ice, @bay.ice) }
+  // Only a move or the thaw can take a plate away, and only those or the swell can break a bond.
+  claim every pub method except [play, run_one_second] { has_same_plates(old @bay.ice, @bay.ice) }
   claim every pub method except [play, run_one_second] { keeps_bonds(old @bay.ice, @bay.ice) }
 
   // A player is in the bay until they leave.
@@ -98,23 +97,32 @@ pub fn Game.leave(edit self, player: Str) {
 pub fn Game.take_news(edit self, player: Str) -> Outbox { @players.take_news(player) }
 
 pub fn Game.run_one_second(edit self, edit tx: Tx) {
-  claim cracks_fairly(old @bay, @bay)
+  // The thaw comes just when the season's time is up, and nothing in the bay outlasts it.
+  claim if old @season.seconds_left == 1 {
+    @bay.is_open_water()
+  } else {
+    has_same_plates(old @bay.ice, @bay.ice) and cracks_fairly(old @bay, @bay)
+  }
 
   // No state of the game can stop its clock.
-  claim never panics except [score_overflows, seasons.count_overflows]
+  claim never panics except [seasons.count_overflows]
   claim terminates
 
-  @bay.run_one_second()
-  @handle_events(edit tx, @bay.take_events())
+  @run_bay(edit tx)
   if @season.seconds_left == 1 {
-    @season.end()
+    @bay.thaw()
+    @players.tell_all(edit tx, "The bay thaws. {@season.end()}")
   } else if @season.count_down() is some(warning) {
     @players.tell_all(edit tx, warning)
   }
+}
 
-  // Forgetting those who left nothing behind keeps the scores from growing without end.
-  owners = @bay.ice.plates.map((_, plate) => plate.owner)
-  @scores.retain((player, _) => @players.has(player) or owners.has(player))
+// A season's last second plays like any other.
+fn Game.run_bay(edit self, edit tx: Tx) {
+  claim has_same_plates(old @bay.ice, @bay.ice) and cracks_fairly(old @bay, @bay)
+
+  @bay.run_one_second()
+  @handle_events(edit tx, @bay.take_events())
 }
 
 fn Game.handle_events(edit self, edit tx: Tx, happened: [Event]) {
@@ -122,18 +130,12 @@ fn Game.handle_events(edit self, edit tx: Tx, happened: [Event]) {
   claim identical(@bay.ice, old @bay.ice) and players.all_stay(old @players, @players)
 
   for event in happened {
-    if event is :rested(kind, number) {
-      for share in shares.of_rest(kind, number, @bay.ice) {
-        @scores[share.owner] = @score(share.owner).checked_add(share.points) else score_overflows()
-      }
-    }
+    if event is :rested(kind, number) { @season.award(shares.of_rest(kind, number, @bay.ice)) }
 
     message = event.message(@bay.ice)
     for player in @audience(event) { @players.tell(edit tx, player, message) }
   }
 }
-
-fn score_overflows() -> never { panic("nobody lives to score 2^63 points") }
 
 fn Game.audience(self, event: Event) -> List<Text> {
   proved require if event.place() is some(place) { @bay.ice.has_plates(place) }
@@ -147,16 +149,14 @@ pub fn Game.map(self) -> Text { "{chart.map(@bay)}\n{@season.describe()}" }
 
 // Lists those who are in the bay, best first.
 pub fn Game.standings(self) -> Text {
-  ranked = @players.names().sorted().sorted_by(player => -@score(player))
+  ranked = @players.names().sorted().sorted_by(player => -@season.score(player))
   lines = ranked.map(player => {
-    points = @score(player).with_noun("point", "points")
+    points = @season.score(player).with_noun("point", "points")
     "{player}: {points}, {describe_plates(@plates_of(player))}"
   })
 
   ([@season.describe()] + lines).join("\n")
 }
-
-fn Game.score(self, player: Str) -> Int { @scores.get(player) else 0 }
 
 fn Game.plates_of(self, player: Str) -> List<Number> {
   @bay.ice.plates.filter((_, plate) => plate.owner == player).keys().sorted()

@@ -16,19 +16,19 @@ fn game_with(spots: [(Int, Int)]) -> Game {
 test "a raft's only owner scores all the points of each seal that rests on it" {
   var game = Game { bay: Bay(1, building.grid(3)) }, tx = Tx.for_test()
   game.handle_events(edit tx, [:rested(:weddell, 1), :slid_off(:fur, 2), :rested(:elephant, 3)])
-  expect game.score("ann") == 200
+  expect game.season.score("ann") == 200
 }
 
-test "a player with no plates keeps their points until they leave" {
+test "a player with no plates keeps their points, even after they leave" {
   var game = game_with([(5, 5)]), tx = Tx.for_test()
   game.handle_events(edit tx, [:rested(:ross, 1)])
   _ = game.play(edit tx, "ann", :melt(1))
   game.run_one_second(edit tx)
-  expect game.score("ann") == 20
+  expect game.season.score("ann") == 20
 
   game.leave("ann")
   game.run_one_second(edit tx)
-  expect game.score("ann") == 0
+  expect game.season.score("ann") == 20
 }
 
 test "news of two rafts reaches the owner of either, even if the other has left" {
@@ -95,4 +95,52 @@ test "each season of 120 s or less gets only the later warning" {
     expect game.map().ends_with("\nSeason {number} ends in {length} s.")
     expect game.run(length, "thaw comes") == [(length - 10, "* The thaw comes in 10 s.")]
   }
+}
+
+fn Game.build_first_raft(edit self) {
+  expect @apply("ann", :start(vec2(14.0, 11.0))) == "Slush gathers into plate 1."
+  expect @apply("ann", :start(vec2(19.0, 11.0))) == "Slush gathers into plate 2."
+  _ = @apply("ann", :nudge(1, :between(2, 2), :soft))
+}
+
+test "neither a running swell nor a wet cut outlasts the thaw" {
+  var game = game_of_seasons(110)
+  game.build_first_raft()
+  first_touch = game.run(105, "Plates 1 and 2 freeze")
+  expect first_touch.size == 1 and game.map().contains("~~~~")
+
+  _ = game.apply("ann", :cut(1, 2))
+  expect game.run(5, "* The ") == [(5, "* The bay thaws. Season 1: nobody scored.")]
+  expect not game.map().contains("~") and game.map().contains(" comes in 100 s.")
+
+  game.build_first_raft()
+  expect game.run(20, "Plates 1 and 2 freeze") == first_touch
+}
+
+// Ann and bo share a raft of two, and cy has one of three. Bo has left. With this seed, a fur seal
+// boards the first raft in second 1, and a Ross seal the other in second 2.
+fn game_with_two_rests(length: seasons.Length) -> Game {
+  var ice = building.raft_of(["ann", "bo", "cy", "cy", "cy"])
+  ice.snap(Pair(2, 3), 60)
+  ice.shift([1, 2], vec2(12.5, 7.0))
+  var game = Game { bay: Bay(12763, ice), season: Season(length) }
+  for name in ["ann", "cy"] { _ = game.join(name) }
+  game
+}
+
+test "a rest that ends in the season's last second counts, and one that needs another doesn't" {
+  var game = game_with_two_rests(121), tx = Tx.for_test()
+  _ = game.run(120)
+  _ = game.take_news("cy")
+  expect game.map().contains("A Ross seal rests on plate 3 for 2 s more.")
+
+  game.run_one_second(edit tx)
+  expect game.take_news(each("ann", "cy")).text.lines() == [
+    "* A fur seal leaves plate 1, well rested: ann +5, bo +5.",
+    "* A fur seal hauls out on plate 1.",  // Another was waiting, and the second plays as usual.
+    "* The bay thaws. Season 1: ann, bo tied with 5 points.",
+  ]
+  expect game.bay.seals == []
+  expect game.standings()
+    == "Season 2 ends in 121 s.\nann: 0 points, no plates\ncy: 0 points, no plates"
 }

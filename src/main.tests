@@ -202,7 +202,7 @@ test "a rested seal scores for all its hosts, who keep their points over a recon
     close("cy")
     wait(3s)
     join("cy")
-    expect send("cy", "who\n").contains("cy: 0 points, no plates\n")
+    expect send("cy", "who\n").contains("cy: 5 points, no plates\n")
   })
 }
 
@@ -228,5 +228,25 @@ test "a bad length of season exits with 2, without listening" with scenarios {
   scenarios.run(main, autostart: false, () => {
     ended = scenarios.run_command("--listen 127.0.0.1:8090 --season {length}")
     expect ended.exit_code == 2 and ended.stdout == "" and ended.stderr.contains("--season")
+  })
+}
+
+test "a raft lasts until the season's time is up, and then the bay thaws" with scenarios {
+  with_seasons_of("30", () => {
+    join("ann")
+    heard = await_news("ann", "start 14 11\nstart 19 11\nnudge 1 to 2\n", "thaw", 30s)
+    expect heard.ends_with("* The thaw comes in 10 s.\n")
+
+    wait(9s)
+    before = send("ann", "map\n")
+    expect before.contains("Raft A:") and before.ends_with("\nSeason 1 ends in 1 s.\n")
+    expect not before.contains("thaw")
+
+    expect await_news("ann", "", "thaw") == "* The bay thaws. Season 1: nobody scored.\n"
+    after = send("ann", "map\n")
+    expect not after.contains("plate") and not after.contains("seal")
+    expect after.contains(" comes in 100 s.")
+    expect after.ends_with("\nSlush: 28000 kg.\nSeason 2 ends in 30 s.\n")
+    expect send("ann", "look 1\n") == "? There is no plate 1.\n"
   })
 }

@@ -1,15 +1,27 @@
-// The season that's being played.
+// The season that's being played: its clock, its scores and who wins it.
 import ./sea { Countdown }
+import ./shares { Share }
 
 // These are in seconds.
 pub type Length = Int where 30 <= it <= 7200
 pub const default_length = 1200
 const warning_times = [120, 10]
 
+type Points = Int where it >= 1
+
+// The winners are in order of name, and each has `points`.
+pub data Win { season: Int, winners: List<Text>, points: Points }
+
+pub fn Win.describe(self) -> Text {
+  verb = if @winners.size == 1 { "won" } else { "tied" }
+  "Season {@season}: {@winners.join(", ")} {verb} with {@points.with_noun("point", "points")}."
+}
+
 pub type Season {
   pub readonly length: Length,
   pub readonly number: Int = 1,
   pub readonly seconds_left: Countdown,
+  scores: Map<Text, Points> = Map(),
 }
 
 pub fn Season.new(length: Length = default_length) -> Season {
@@ -17,6 +29,16 @@ pub fn Season.new(length: Length = default_length) -> Season {
 }
 
 pub fn Season.describe(self) -> Text { "Season {@number} ends in {@seconds_left} s." }
+
+pub fn Season.score(self, player: Str) -> Int { @scores.get(player) else 0 }
+
+pub fn Season.award(edit self, earned: [Share]) {
+  for share in earned {
+    if share.points > 0 {
+      @scores[share.owner] = @score(share.owner).checked_add(share.points) else count_overflows()
+    }
+  }
+}
 
 // Counts off any second but the last. Returns the warning, if the thaw is now near.
 pub fn Season.count_down(edit self) -> Text? {
@@ -26,12 +48,22 @@ pub fn Season.count_down(edit self) -> Text? {
   if warning_times.has(@seconds_left) { "The thaw comes in {@seconds_left} s." } else { none }
 }
 
-// Counts off the last second, and starts the next season.
-pub fn Season.end(edit self) {
+// Counts off the last second, and starts the next season. Returns the result to announce.
+pub fn Season.end(edit self) -> Text {
   require @seconds_left == 1
 
+  announcement = @win()?.describe() else "Season {@number}: nobody scored."
   @number = @number.checked_add(1) else count_overflows()
   @seconds_left = @length
+  @scores.clear()
+  announcement
 }
 
-pub fn count_overflows() -> never { panic("nobody lives to see 2^63 seasons") }
+// This is none if nobody has scored.
+fn Season.win(self) -> Win? {
+  most = try @scores.values().max()
+  winners = @scores.filter((_, points) => points == most).keys().sorted()
+  Win { season: @number, winners, points: most }
+}
+
+pub fn count_overflows() -> never { panic("nobody lives to see 2^63 points or seasons") }
