@@ -147,12 +147,15 @@ fn Game.audience(self, event: Event) -> List<Text> {
 
 pub fn Game.map(self) -> Text { "{chart.map(@bay)}\n{@season.describe()}" }
 
-// Lists those who are in the bay, best first.
+// Lists those who are in the bay or have points or plates, best first.
 pub fn Game.standings(self) -> Text {
-  ranked = @players.names().sorted().sorted_by(player => -@season.score(player))
+  owners = @bay.ice.plates.map((_, plate) => plate.owner)
+  listed = Set.of(@players.names() + @season.scorers() + owners)
+  ranked = listed.keys().sorted().sorted_by(player => -@season.score(player))
   lines = ranked.map(player => {
     points = @season.score(player).with_noun("point", "points")
-    "{player}: {points}, {describe_plates(@plates_of(player))}"
+    away = if @players.has(player) { "" } else { " (away)" }
+    "{player}{away}: {points}, {describe_plates(@plates_of(player))}"
   })
 
   ([@season.describe()] + lines).join("\n")

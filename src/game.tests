@@ -144,3 +144,54 @@ test "a rest that ends in the season's last second counts, and one that needs an
   expect game.standings()
     == "Season 2 ends in 121 s.\nann: 0 points, no plates\ncy: 0 points, no plates"
 }
+
+test "a player who has left with points is listed as away until they join again" {
+  var game = Game { bay: Bay(1, building.raft_of(["ann", "ann", "bo"])) }, tx = Tx.for_test()
+  for name in ["ann", "bo"] { _ = game.join(name) }
+  game.handle_events(edit tx, [:rested(:ross, 1)])
+  expect game.take_news("bo").text == "* A Ross seal leaves plate 1, well rested: ann +13, bo +7.\n"
+
+  _ = game.play(edit tx, "bo", :melt(3))
+  game.leave("bo")
+  _ = game.run(10)
+  expect game.standings()
+    == "Season 1 ends in 1190 s.\nann: 13 points, plates 1 2\nbo (away): 7 points, no plates"
+
+  _ = game.join("bo")
+  expect game.standings().ends_with("\nbo: 7 points, no plates")
+}
+
+test "absent players score, rank among the others and can win" {
+  var ice = building.raft_of(["di", "di", "cy", "bo", "al"]), tx = Tx.for_test()
+  ice.snap(Pair(4, 5), 60)
+  var game = Game { bay: Bay(1, ice), season: Season(30) }
+  for name in ["cy", "ann", "ed"] { _ = game.join(name) }
+  game.leave("ed")
+  game.handle_events(edit tx, [:rested(:ross, 1)])
+  expect game.standings() == """
+    Season 1 ends in 30 s.
+    di (away): 10 points, plates 1 2
+    bo (away): 5 points, plates 4
+    cy: 5 points, plates 3
+    al (away): 0 points, plates 5
+    ann: 0 points, no plates
+    """
+  expect game.run(30, "thaws") == [(30, "* The bay thaws. Season 1: di won with 10 points.")]
+}
+
+test "a share of 0 doesn't keep an absent player on the list" {
+  owners = List.filled(24, Text("ann")) + ["cy"]
+  var game = Game { bay: Bay(1, building.raft_of(owners)) }, tx = Tx.for_test()
+  game.handle_events(edit tx, [:rested(:fur, 1)])
+  _ = game.play(edit tx, "ann", :melt(25))
+  expect not game.standings().contains("cy")
+}
+
+test "a seal's points go to its raft as it is when the rest ends" {
+  // With this seed, a fur seal boards in the first second.
+  var game = Game { bay: Bay(40, building.raft_of(["ann", "bo", "cy"])) }, tx = Tx.for_test()
+  _ = game.join("ann")
+  _ = game.run(120)
+  _ = game.play(edit tx, "bo", :cut(2, 3))
+  expect game.run(1, "rested") == [(1, "* A fur seal leaves plate 1, well rested: ann +5, bo +5.")]
+}

@@ -32,6 +32,8 @@ pub fn Season.describe(self) -> Text { "Season {@number} ends in {@seconds_left}
 
 pub fn Season.score(self, player: Str) -> Int { @scores.get(player) else 0 }
 
+pub fn Season.scorers(self) -> List<Text> { @scores.keys() }
+
 pub fn Season.award(edit self, earned: [Share]) {
   for share in earned {
     if share.points > 0 {
