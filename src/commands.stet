@@ -5,7 +5,7 @@ import ./sea { Vector }
 
 pub const max_name_size = 16
 
-pub type Command = move(Move) | map | look(Number) | who | help | quit
+pub type Command = move(Move) | map | look(Number) | who | seasons | help | quit
 
 // A command that changes the bay.
 pub type Move = start(Vector) | nudge(Number, Aim, Strength) | cut(Number, Number) | melt(Number)
@@ -39,6 +39,7 @@ table Verb | usage: Str                         | purpose: Str {
   map      | "map"                              | "show the bay (so does an empty line)"
   look     | "look PLATE"                       | "show a plate and its raft's bonds"
   who      | "who"                              | "show the players, their points and plates"
+  seasons  | "seasons"                          | "show the last ten seasons that were won"
   help     | "help"                             | "show this"
   quit     | "quit"                             | "leave the bay"
 }
@@ -61,6 +62,7 @@ pub fn parse(line: Str) -> Command? {
     [] | ["map"] => :map
     ["look", plate] => :look(try parse_number(plate))
     ["who"] => :who
+    ["seasons"] => :seasons
     ["help"] => :help
     ["quit"] => :quit
     else => none

@@ -11,6 +11,7 @@ expect parse("nudge 3 to 4 5") == :move(:nudge(3, :between(4, 5), :soft))
 expect parse(each("nudge 3", "nudge 3 hard", "nudge 3 to", "nudge 3 up", "nudge 3 n n")) is none
 
 expect hint("melt everything") == "Try: melt PLATE"
+expect parse("Seasons") == :seasons and parse("seasons 3") is none
 expect hint("dance") == "That isn't a command. Try: help"
 
 test "any line is a command or gets a hint" (line: Text) {

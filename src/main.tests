@@ -248,5 +248,40 @@ test "a raft lasts until the season's time is up, and then the bay thaws" with s
     expect after.contains(" comes in 100 s.")
     expect after.ends_with("\nSlush: 28000 kg.\nSeason 2 ends in 30 s.\n")
     expect send("ann", "look 1\n") == "? There is no plate 1.\n"
+    expect send("ann", "seasons\n") == "No season has been won yet.\n"
+  })
+}
+
+test "a season that's won while nobody is in the bay goes on the record" with scenarios {
+  with_seasons_of("240", () => {
+    join("ann")
+    _ = await_news("ann", "start 14 11\nstart 19 11\nnudge 1 to 2\n", "rested: ann +10.", 4m)
+    close("ann")
+    wait(8m)
+    join("bo")
+    expect send("bo", "seasons\nseasons 3\n")
+      == "Season 1: ann won with 10 points.\n? Try: seasons\n"
+  })
+}
+
+test "moves that race the thaw fall wholly in one season or the other" with scenarios {
+  with_seasons_of("30", () => {
+    for i in 0..3 { join("p{i}") }
+    _ = await_news("p0", "", "The thaw comes in 10 s.", 30s)
+
+    // That returned 100 ms after the warning, so p1 moves at the very moment of the thaw.
+    wait(9s)
+    replies = simulate(only: [], () => tasks.map_index(3, i => {
+      _ = tasks.sleep(400ms + 500ms * i)
+      await_news("p{i}", "start {5 + 10 * i} 5\n", "Slush gathers")
+    }))
+
+    for i, reply in replies {
+      expect (reply + receive("p{i}")).count("The bay thaws.") == 1
+    }
+
+    seen = send("p0", "who\nmap\n")
+    expect seen.contains("p0: 0 points, no plates") and seen.contains("p2: 0 points, plates")
+    expect seen.contains("Slush: {28_000 - 700 * seen.count("points, plates")} kg.")
   })
 }

@@ -1,4 +1,4 @@
-// The season that's being played: its clock, its scores and who wins it.
+// The season that's being played: its clock, its scores, and the record of those before it.
 import ./sea { Countdown }
 import ./shares { Share }
 
@@ -7,12 +7,14 @@ pub type Length = Int where 30 <= it <= 7200
 pub const default_length = 1200
 const warning_times = [120, 10]
 
+const record_size = 10
+
 type Points = Int where it >= 1
 
 // The winners are in order of name, and each has `points`.
-pub data Win { season: Int, winners: List<Text>, points: Points }
+data Win { season: Int, winners: List<Text>, points: Points }
 
-pub fn Win.describe(self) -> Text {
+fn Win.describe(self) -> Text {
   verb = if @winners.size == 1 { "won" } else { "tied" }
   "Season {@season}: {@winners.join(", ")} {verb} with {@points.with_noun("point", "points")}."
 }
@@ -22,6 +24,7 @@ pub type Season {
   pub readonly number: Int = 1,
   pub readonly seconds_left: Countdown,
   scores: Map<Text, Points> = Map(),
+  record: List<Win> = [],  // newest first
 }
 
 pub fn Season.new(length: Length = default_length) -> Season {
@@ -29,6 +32,11 @@ pub fn Season.new(length: Length = default_length) -> Season {
 }
 
 pub fn Season.describe(self) -> Text { "Season {@number} ends in {@seconds_left} s." }
+
+pub fn Season.describe_record(self) -> Text {
+  if @record.is_empty() { return "No season has been won yet." }
+  @record.map(win => win.describe()).join("\n")
+}
 
 pub fn Season.score(self, player: Str) -> Int { @scores.get(player) else 0 }
 
@@ -54,7 +62,13 @@ pub fn Season.count_down(edit self) -> Text? {
 pub fn Season.end(edit self) -> Text {
   require @seconds_left == 1
 
-  announcement = @win()?.describe() else "Season {@number}: nobody scored."
+  win = @win()
+  announcement = win?.describe() else "Season {@number}: nobody scored."
+  if win is some(newest) {
+    @record.insert(0, newest)
+    @record.truncate(record_size)
+  }
+
   @number = @number.checked_add(1) else count_overflows()
   @seconds_left = @length
   @scores.clear()

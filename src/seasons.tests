@@ -14,3 +14,15 @@ test "the winners are those with the most points in that season" {
   expect season.play([]) == "Season 4: nobody scored."
   expect season.play([("ann", 0)]) == "Season 5: nobody scored."
 }
+
+test "the record has the last ten seasons in which someone scored, newest first" {
+  var season = Season(30)
+  for number in 1..=12 {
+    _ = season.play([("ann", if number == 7 { 0 } else { 10 * number })])
+  }
+
+  expect season.describe_record()
+    == [12, 11, 10, 9, 8, 6, 5, 4, 3, 2]
+      .map(number => "Season {number}: ann won with {10 * number} points.")
+      .join("\n")
+}

@@ -78,6 +78,7 @@ fn answer(player: Str, command: Command) -> Text {
     :map => shared_state.read(Shared, game => game.map())
     :look(number) => shared_state.read(Shared, game => chart.look(game.bay, number))
     :who => shared_state.read(Shared, game => game.standings())
+    :seasons => shared_state.read(Shared, game => game.season.describe_record())
     :help => commands.help()
     :quit => "Goodbye."
   }

@@ -44,10 +44,13 @@ fn main() {
   _ = ask(clients[22], "look 23\n", "freeze together")
 
   longest_line = "map".pad_end(256)
-  for client in clients { client.add("{longest_line}\nwho\nlook 23\nhelp\n".bytes) }
+  for client in clients {
+    client.add("{longest_line}\nwho\nlook 23\nseasons\nhelp\n".bytes)
+  }
+
   for client in clients {
     heard = ask(client, "quit\n", "Goodbye.")
-    for wanted in ["Raft A:", "p199: 0 points", "Plate 23 is p22's", "leave the bay"] {
+    for wanted in ["Raft A:", "p199: 0 points", "Plate 23 is p22's", "won yet", "leave the bay"] {
       if not heard.contains(wanted) { panic("a reply is missing") }
     }
   }
