@@ -51,6 +51,15 @@ pub spec fn need_no_more(before: [Event], after: [Event]) -> Bool {
   every number: Number { need_plate(before, number) or not need_plate(after, number) }
 }
 
+// A player's shares of all the rests that have ended.
+pub spec fn earnings(player: Str, happened: [Event], ice: Ice) -> Int {
+  happened.sum(event => if event is :rested(kind, number) and ice.plates.has(number) {
+    shares.earned_by(player, shares.of_rest(kind, number, ice))
+  } else {
+    0
+  })
+}
+
 pub fn Event.message(self, ice: Ice) -> Text {
   proved require if self is :rested(_, number) { ice.plates.has(number) }
 

@@ -28,6 +28,9 @@ pub type Game {
   claim every pub method except [play, run_one_second] { has_same_plates(old @bay.ice, @bay.ice) }
   claim every pub method except [play, run_one_second] { keeps_bonds(old @bay.ice, @bay.ice) }
 
+  // Only time can change a score, the season's clock or the record.
+  claim every pub method except [run_one_second] { identical(@season, old @season) }
+
   // A player is in the bay until they leave.
   claim every pub method except [leave] { players.all_stay(old @players, @players) }
 
@@ -71,6 +74,25 @@ spec fn respects_bonds(before: Game, after: Ice, player: Str, move: Move) -> Boo
   }
 }
 
+// Each score has grown by just that player's shares of the rests that ended in the second.
+spec fn scores_fairly(before: Game, after: Season) -> Bool {
+  later = one_second_later(before.bay)
+  every player: Text {
+    after.score(player)
+      == before.season.score(player) + events.earnings(player, later.happened, later.ice)
+  }
+}
+
+// Only claims use this.
+fn one_second_later(now: Bay) -> Bay {
+  claim never panics
+  claim terminates
+
+  var later = copy now
+  later.run_one_second()
+  later
+}
+
 fn Game.visit_tables(edit self, edit visitor: Visitor) { @players.visit_tables(edit visitor) }
 
 pub fn new(seed: u64, season_length: seasons.Length) -> SharedState<Game> {
@@ -97,11 +119,15 @@ pub fn Game.leave(edit self, player: Str) {
 pub fn Game.take_news(edit self, player: Str) -> Outbox { @players.take_news(player) }
 
 pub fn Game.run_one_second(edit self, edit tx: Tx) {
-  // The thaw comes just when the season's time is up, and nothing in the bay outlasts it.
+  // The thaw comes just when the season's time is up, and no plate, bond, seal or point outlasts
+  // it.
   claim if old @season.seconds_left == 1 {
-    @bay.is_open_water()
+    @bay.is_open_water() and seasons.starts_afresh(old @season, @season)
   } else {
-    has_same_plates(old @bay.ice, @bay.ice) and cracks_fairly(old @bay, @bay)
+    seasons.goes_on(old @season, @season, 1)
+      and has_same_plates(old @bay.ice, @bay.ice)
+      and cracks_fairly(old @bay, @bay)
+      and scores_fairly(old self, @season)
   }
 
   // No state of the game can stop its clock.
@@ -120,6 +146,7 @@ pub fn Game.run_one_second(edit self, edit tx: Tx) {
 // A season's last second plays like any other.
 fn Game.run_bay(edit self, edit tx: Tx) {
   claim has_same_plates(old @bay.ice, @bay.ice) and cracks_fairly(old @bay, @bay)
+  claim scores_fairly(old self, @season)
 
   @bay.run_one_second()
   @handle_events(edit tx, @bay.take_events())
@@ -128,8 +155,21 @@ fn Game.run_bay(edit self, edit tx: Tx) {
 fn Game.handle_events(edit self, edit tx: Tx, happened: [Event]) {
   proved require events.are_traceable(happened, @bay.ice)
   claim identical(@bay.ice, old @bay.ice) and players.all_stay(old @players, @players)
+  claim seasons.goes_on(old @season, @season, 0)
+  claim if events.need_no_more([], happened) { identical(@season, old @season) }
 
-  for event in happened {
+  // Each score grows by just that player's shares, whether they're in the bay or not.
+  claim every player: Text {
+    @season.score(player)
+      == (old @season).score(player) + events.earnings(player, happened, @bay.ice)
+  }
+
+  for at, event in happened {
+    invariant every player: Text {
+      @season.score(player)
+        == (old @season).score(player) + events.earnings(player, happened[..at], @bay.ice)
+    }
+
     if event is :rested(kind, number) { @season.award(shares.of_rest(kind, number, @bay.ice)) }
 
     message = event.message(@bay.ice)

@@ -37,11 +37,17 @@ spec fn are_fair(shares: [Share], owners: [Text], points: Int) -> Bool {
     and are_in_proportion(shares, owners, points)
 }
 
+pub spec fn earned_by(player: Str, shares: [Share]) -> Int {
+  shares.sum(share => if share.owner == player { share.points } else { 0 })
+}
+
 // The shares of a seal that ends its rest on this plate.
 pub fn of_rest(kind: Kind, number: Number, ice: Ice) -> List<Share> {
   require ice.plates.has(number)
   spec numbers = rafts.around(ice, number).plates.sorted()
   claim are_fair(result, numbers.map(each => ice.plates[each].owner), kind.points)
+  claim never panics
+  claim terminates
 
   in_order = rafts.around(ice, number).plates.sorted()
   prove every each in in_order { ice.plates.has(each) }
