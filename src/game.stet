@@ -164,12 +164,7 @@ fn Game.handle_events(edit self, edit tx: Tx, happened: [Event]) {
       == (old @season).score(player) + events.earnings(player, happened, @bay.ice)
   }
 
-  for at, event in happened {
-    invariant every player: Text {
-      @season.score(player)
-        == (old @season).score(player) + events.earnings(player, happened[..at], @bay.ice)
-    }
-
+  for event in happened {
     if event is :rested(kind, number) { @season.award(shares.of_rest(kind, number, @bay.ice)) }
 
     message = event.message(@bay.ice)

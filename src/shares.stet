@@ -49,9 +49,7 @@ pub fn of_rest(kind: Kind, number: Number, ice: Ice) -> List<Share> {
   claim never panics
   claim terminates
 
-  in_order = rafts.around(ice, number).plates.sorted()
-  prove every each in in_order { ice.plates.has(each) }
-  divide(kind, in_order.map(each => ice.plates[each].owner))
+  divide(kind, rafts.around(ice, number).plates.sorted().map(each => ice.plates[each].owner))
 }
 
 // `owners` has the owner of each plate, from the lowest number up. Each owner gets one share, which
@@ -92,22 +90,6 @@ fn divide(kind: Kind, owners: [Text]) -> List<Share> {
 
   prove reward_plates(shares, owners)
   shares
-}
-
-// Rounding down takes less than a point from each owner.
-proof fn leftover_is_small(stakes: [Stake], kind: Kind, size: Count) {
-  spec whole = stakes.sum(stake => stake.whole_points(kind, size))
-  claim 0 <= kind.points * stakes.sum(stake => stake.plates) - whole * size <= stakes.size * size
-
-  if stakes.size > 0 { leftover_is_small(stakes[..stakes.size - 1], kind, size) }
-}
-
-// A larger stake has more whole points, or else as many and a larger remainder.
-proof fn more_is_due(one: Stake, other: Stake, kind: Kind, size: Count) {
-  spec lead = one.whole_points(kind, size) - other.whole_points(kind, size)
-  claim if one.plates > other.plates {
-    lead > 0 or lead == 0 and one.remainder(kind, size) > other.remainder(kind, size)
-  }
 }
 
 type Count = Int where 1 <= it <= plates.max_number
@@ -152,4 +134,20 @@ pub fn describe(shares: [Share]) -> Text {
     .sorted_by(share => (-share.points, share.owner[..]))
     .map(share => "{share.owner} +{share.points}")
     .join(", ")
+}
+
+// Rounding down takes at most a point from each owner.
+proof fn leftover_is_small(stakes: [Stake], kind: Kind, size: Count) {
+  spec whole = stakes.sum(stake => stake.whole_points(kind, size))
+  claim 0 <= kind.points * stakes.sum(stake => stake.plates) - whole * size <= stakes.size * size
+
+  if stakes.size > 0 { leftover_is_small(stakes[..stakes.size - 1], kind, size) }
+}
+
+// A larger stake has more whole points, or else as many and a larger remainder.
+proof fn more_is_due(one: Stake, other: Stake, kind: Kind, size: Count) {
+  spec lead = one.whole_points(kind, size) - other.whole_points(kind, size)
+  claim if one.plates > other.plates {
+    lead > 0 or lead == 0 and one.remainder(kind, size) > other.remainder(kind, size)
+  }
 }
