@@ -25,6 +25,7 @@ None.
 - Anyone may nudge, cut or melt the plates of a player who has left.
 - A season is counted in the bay's seconds, so it runs long if the server falls behind.
 - A rest ends after that second's freezing and cracking, so the seal's points go to the raft that its plate is in by then.
+- A large score has a comma, as in `1,200 points`, both in `who` and in a result.
 - Where players are listed by name, digits come before letters, and p10 comes before p2.
 - Plates of one raft freeze together across a gap of up to 0.7 m.
 - Two rafts that knock can't freeze together for 5 s, by any of their plates. A bond can't freeze again for 20 s after a crack, and 60 s after a cut.

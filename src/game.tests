@@ -195,3 +195,10 @@ test "a seal's points go to its raft as it is when the rest ends" {
   _ = game.play(edit tx, "bo", :cut(2, 3))
   expect game.run(1, "rested") == [(1, "* A fur seal leaves plate 1, well rested: ann +5, bo +5.")]
 }
+
+test "who lists a crowd of absent scorers" {
+  var season = Season()
+  season.award(List.filled_by(20_000, i => shares.Share { owner: "p{i}", points: i + 1 }))
+  lines = Game { bay: building.full_bay(1), season }.standings().lines().map(line => "{line}")
+  expect lines.size == 20_002 and lines[1] == "p19999 (away): 20,000 points, no plates"
+}

@@ -13,6 +13,7 @@ test "the winners are those with the most points in that season" {
   expect season.play([("bo", 1), ("ann", 0)]) == "Season 3: bo won with 1 point."
   expect season.play([]) == "Season 4: nobody scored."
   expect season.play([("ann", 0)]) == "Season 5: nobody scored."
+  expect season.play([("ann", 1200)]) == "Season 6: ann won with 1,200 points."
 }
 
 test "the record has the last ten seasons in which someone scored, newest first" {
