@@ -1,7 +1,7 @@
 # Notes
 
 ## Open questions
-None.
+- What should `melt raft` do when the raft also has a plate of another player who is in the bay? The ticket lets any plate that I may handle name the raft, but melting it all would break rule 7. For now it's refused, and nothing melts, so a player has to cut their plates free first. It could instead melt just the plates that they may handle.
 
 ## Rules that must always hold
 1. No ice is ever lost or made. What a knock chips off becomes rim or slush.
@@ -14,6 +14,8 @@ None.
 8. A rested seal's shares add up to exactly its points, and go only to its raft's owners. More plates in that raft never earn less, and nothing else changes a score before the thaw.
 9. A season's winners are exactly those with the most points, if anyone scored, and a result never changes afterward.
 10. The thaw comes only when the season's time is up. It loses no ice, and no plate, bond, seal or point reaches the next season.
+11. `melt raft` changes no plate or bond outside the raft that I named.
+12. Its reply names exactly the plates that melted, and if it's refused, nothing has changed.
 
 ## Other rules
 - The bay is 36 m by 22 m, and has ice for 40 fresh plates. A player may have 12 plates.
@@ -23,6 +25,8 @@ None.
 - Nudges don't add up, and a larger raft moves more slowly.
 - A player can nudge any raft by a plate of their own, and cut any bond of such a plate.
 - Anyone may nudge, cut or melt the plates of a player who has left.
+- `melt raft` lists the melted plates lowest first. Its refusal names the plate that was typed, if the player may not handle that one, and otherwise the raft's lowest plate that they may not.
+- Melting is no crack. Its only news is of the seals that slide off, once each.
 - A season is counted in the bay's seconds, so it runs long if the server falls behind.
 - A rest ends after that second's freezing and cracking, so the seal's points go to the raft that its plate is in by then.
 - A large score has a comma, as in `1,200 points`, both in `who` and in a result.
