@@ -6,7 +6,7 @@ must not panic
 import random { Rng }
 import ./bonds { Pair }
 import ./events { Event }
-import ./ice { Ice, adds_plate, has_same_plates, keeps_bonds, removes_bond, removes_plate }
+import ./ice { Ice, adds_plate, has_same_plates, keeps_bonds, removes_bond, removes_plates }
 import ./motion
 import ./plates { Number }
 import ./rafts
@@ -103,11 +103,12 @@ pub fn Bay.cut(edit self, pair: Pair) {
   seals.settle(edit @seals, rafts.all(@ice), edit @happened)
 }
 
-pub fn Bay.melt(edit self, number: Number) {
-  require @ice.plates.has(number)
-  claim removes_plate(old @ice, @ice, number)
+// The seals are settled just once, when all of these plates are gone.
+pub fn Bay.melt(edit self, numbers: [Number]) {
+  proved require bonds.has_no_repeats(numbers), every number in numbers { @ice.plates.has(number) }
+  claim removes_plates(old @ice, @ice, numbers)
 
-  @ice.melt(number)
+  for number in numbers { @ice.melt(number) }
   seals.settle(edit @seals, rafts.all(@ice), edit @happened)
 }
 

@@ -49,7 +49,7 @@ test "the swell cracks a square raft that's adrift" {
 
 test "a seal slides off at once when its raft is cut or melted" {
   var bay = bay_with(:fur, grid(2))
-  if each(true, false) { bay.cut(Pair(1, 2)) } else { bay.melt(each(1, 2)) }
+  if each(true, false) { bay.cut(Pair(1, 2)) } else { bay.melt([each(1, 2)]) }
   expect bay.take_events().has(:slid_off(:fur, 1)) and bay.seals[0].plate is none
 }
 
@@ -62,9 +62,20 @@ test "a seal stays on a piece that can still carry it" {
 test "a seal whose own plate melts starts its rest over on what's left" {
   var bay = bay_with(:fur, grid(3))
   _ = bay.run(10)
-  bay.melt(1)
+  bay.melt([1])
   expect bay.take_events() == [:slid_off(:fur, 1)]
   expect bay.run(1).has(:boarded(:fur, 2)) and bay.seals[0].seconds_left == 120
+}
+
+test "plates that melt together tip their seal off once, and it looks for another raft" {
+  var ice = grid(5)
+  ice.snap(Pair(2, 3), 60)
+  var bay = bay_with(:fur, ice)
+  expect bay.take_events().has(:boarded(:fur, 1))
+
+  bay.melt([2, 1])
+  expect bay.take_events() == [:slid_off(:fur, 1)] and bay.ice.slush == 25_900
+  expect bay.run(1).has(:boarded(:fur, 3)) and bay.seals[0].seconds_left == 120
 }
 
 test "a cut can't freeze over for a minute" {
@@ -100,7 +111,7 @@ fn Bay.play_at_random(edit self, edit rng: Rng) {
   number = rng.choice(@ice.plates.keys()) else return
   angle = 7.0 * rng.float()
   match rng.below(20) {
-    0 => @melt(number)
+    0 => @melt([number])
     1 => @cut((rng.choice(@ice.bonds) else return).pair)
     else => @nudge(number, vec2(angle.cos(), angle.sin()), 1.6 * rng.float())
   }

@@ -268,7 +268,7 @@ fn Game.melt(edit self, player: Str, number: Number) {
   }
 
   if @refusal_to_handle(player, number) is some(refusal) { fail refusal }
-  @bay.melt(number)
+  @bay.melt([number])
 }
 
 // Anyone may handle the plates of a player who has left, or those would tie up the slush for good.

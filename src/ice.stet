@@ -48,13 +48,14 @@ pub spec fn adds_plate(before: Ice, after: Ice, added: Number, owner: Str) -> Bo
   }
 }
 
-// One plate is gone, and the other plates and the bonds between them are left.
-pub spec fn removes_plate(before: Ice, after: Ice, gone: Number) -> Bool {
-  not after.plates.has(gone)
-    and every number: Number {
-      number == gone or after.owner_of(number) == before.owner_of(number)
+// These plates are gone, and the other plates and the bonds between them are left.
+pub spec fn removes_plates(before: Ice, after: Ice, gone: [Number]) -> Bool {
+  every number: Number {
+    after.owner_of(number) == if gone.has(number) { none } else { before.owner_of(number) }
+  }
+    and every bond in before.bonds {
+      gone.has(bond.pair.low) or gone.has(bond.pair.high) or after.has_bond(bond.pair)
     }
-    and every bond in before.bonds { bond.pair.has(gone) or after.has_bond(bond.pair) }
 }
 
 pub spec fn removes_bond(before: Ice, after: Ice, gone: Pair) -> Bool {
@@ -126,7 +127,7 @@ fn Ice.free_number(self) -> Number {
 // Turns a plate back into slush.
 pub fn Ice.melt(edit self, number: Number) {
   require @plates.has(number)
-  claim removes_plate(old self, self, number)
+  claim removes_plates(old self, self, [number])
 
   @slush += @plates[number].mass()
   @plates.swap_remove(number)
