@@ -18,7 +18,7 @@ In a few seconds the plates freeze into a raft that a fur seal will take. An emp
 | `start X Y` | Gathers slush into a plate, X meters east and Y meters south |
 | `nudge PLATE AIM [soft\|firm\|hard]` | Pushes a plate's raft. AIM is a compass point, `to 4`, or `to 4 5` for the notch between two plates |
 | `cut PLATE PLATE` | Breaks a bond |
-| `melt PLATE` | Turns a plate back into slush |
+| `melt [raft] PLATE` | Turns a plate back into slush, or with `raft`, its whole raft. That's refused if the raft has a plate of another player who is in the bay |
 | `map`, `look PLATE`, `who` | Show the bay, one plate and its raft, or the scores |
 | `seasons` | Shows the results of the last ten seasons in which someone scored |
 | `help`, `quit` | |

@@ -8,7 +8,12 @@ pub const max_name_size = 16
 pub type Command = move(Move) | map | look(Number) | who | seasons | help | quit
 
 // A command that changes the bay.
-pub type Move = start(Vector) | nudge(Number, Aim, Strength) | cut(Number, Number) | melt(Number)
+pub type Move =
+  | start(Vector)
+  | nudge(Number, Aim, Strength)
+  | cut(Number, Number)
+  | melt(Number)
+  | melt_raft(Number)
 
 // To aim at one plate, give it twice.
 pub type Aim = compass(Direction) | between(Number, Number)
@@ -35,7 +40,7 @@ table Verb | usage: Str                         | purpose: Str {
   start    | "start X Y"                        | "make a plate X m east (2-34), Y m south (2-20)"
   nudge    | "nudge PLATE AIM [soft|firm|hard]" | "push it; AIM is n, ne, e... or: to 4, to 4 5"
   cut      | "cut PLATE PLATE"                  | "break a bond, to make a raft less stiff"
-  melt     | "melt PLATE"                       | "turn a plate back into slush"
+  melt     | "melt [raft] PLATE"                | "turn a plate, or its whole raft, into slush"
   map      | "map"                              | "show the bay (so does an empty line)"
   look     | "look PLATE"                       | "show a plate and its raft's bonds"
   who      | "who"                              | "show the players, their points and plates"
@@ -59,6 +64,7 @@ pub fn parse(line: Str) -> Command? {
     ["start", x, y] => :move(:start(vec2(F64(try x.to_int()), F64(try y.to_int()))))
     ["cut", one, other] => :move(:cut(try parse_number(one), try parse_number(other)))
     ["melt", plate] => :move(:melt(try parse_number(plate)))
+    ["melt", "raft", plate] => :move(:melt_raft(try parse_number(plate)))
     [] | ["map"] => :map
     ["look", plate] => :look(try parse_number(plate))
     ["who"] => :who

@@ -42,11 +42,24 @@ spec fn Game.may_handle(self, player: Str, number: Number) -> Bool {
   @bay.ice.owner_of(number) is some(owner) and (owner == player or not @players.has(owner))
 }
 
+// The move asks for this plate to be melted, by itself or with its raft.
+spec fn asks_to_melt(move: Move, ice: Ice, number: Number) -> Bool {
+  match move {
+    :melt(named) => named == number
+    :melt_raft(named) => ice.plates.has(named) and rafts.around(ice, named).has(number)
+    :start(_) | :nudge(_, _, _) | :cut(_, _) => false
+  }
+}
+
+spec fn melts_fairly(before: Game, player: Str, move: Move, number: Number) -> Bool {
+  asks_to_melt(move, before.bay.ice, number) and before.may_handle(player, number)
+}
+
 // Every plate stays with its owner, unless the move melts it and the player may do that.
 spec fn respects_plates(before: Game, after: Ice, player: Str, move: Move) -> Bool {
   every number, _ in before.bay.ice.plates {
     after.owner_of(number) == before.bay.ice.owner_of(number)
-      or move == :melt(number) and before.may_handle(player, number)
+      or melts_fairly(before, player, move, number)
   }
 }
 
@@ -56,7 +69,7 @@ spec fn pushes_fairly(before: Game, after: Ice, player: Str, move: Move) -> Bool
     is_untouched(before.bay.ice, after, number) or match move {
       :nudge(handled, _, _) =>
         before.may_handle(player, handled) and rafts.around(before.bay.ice, handled).has(number)
-      :start(_) | :cut(_, _) | :melt(_) => false
+      :start(_) | :cut(_, _) | :melt(_) | :melt_raft(_) => false
     }
   }
 }
@@ -68,7 +81,8 @@ spec fn respects_bonds(before: Game, after: Ice, player: Str, move: Move) -> Boo
       :cut(one, other) => bond.pair.low == min(one, other)
         and bond.pair.high == max(one, other)
         and (before.may_handle(player, one) or before.may_handle(player, other))
-      :melt(number) => bond.pair.has(number) and before.may_handle(player, number)
+      :melt(_) | :melt_raft(_) => melts_fairly(before, player, move, bond.pair.low)
+        or melts_fairly(before, player, move, bond.pair.high)
       :start(_) | :nudge(_, _, _) => false
     }
   }
@@ -243,9 +257,10 @@ fn Game.apply(edit self, player: Str, move: Move) -> Text {
       @cut(player, one, other)
       "You cut the bond. It can't freeze again for {wet_after_cut} s."
     }
-    :melt(number) => {
-      @melt(player, number)
-      "Plate {number} melts into slush."
+    :melt(number) => @melt(player, [number])
+    :melt_raft(number) => {
+      if @refusal_to_handle(player, number) is some(refusal) { fail refusal }
+      @melt(player, rafts.around(@bay.ice, number).plates.sorted())
     }
   }
 }
@@ -261,14 +276,26 @@ fn Game.cut(edit self, player: Str, one: Number, other: Number) {
   @bay.cut(Pair(one, other))
 }
 
-fn Game.melt(edit self, player: Str, number: Number) {
+// Melts all of these plates, or none if there's one that the player may not handle.
+fn Game.melt(edit self, player: Str, numbers: [Number]) -> Text {
+  proved require bonds.has_no_repeats(numbers)
+
   // Nobody melts the plate of another player who is in the bay.
   claim every kept, plate in old @bay.ice.plates {
     @bay.ice.plates.has(kept) or plate.owner == player or not @players.has(plate.owner)
   }
 
-  if @refusal_to_handle(player, number) is some(refusal) { fail refusal }
-  @bay.melt([number])
+  for number in numbers {
+    if @refusal_to_handle(player, number) is some(refusal) { fail refusal }
+  }
+
+  @bay.melt(numbers)
+  describe_melting(numbers)
+}
+
+fn describe_melting(numbers: [Number]) -> Text {
+  if numbers is [only] { return "Plate {only} melts into slush." }
+  "Plates {numbers.map(each => "{each}").join(" ")} melt into slush."
 }
 
 // Anyone may handle the plates of a player who has left, or those would tie up the slush for good.

@@ -202,3 +202,65 @@ test "who lists a crowd of absent scorers" {
   lines = Game { bay: building.full_bay(1), season }.standings().lines().map(line => "{line}")
   expect lines.size == 20_002 and lines[1] == "p19999 (away): 20,000 points, no plates"
 }
+
+// Ann is in the bay with this ice.
+fn game_on(take ice: Ice, seed: u64 = 1) -> Game {
+  var game = Game { bay: Bay(seed, ice) }
+  _ = game.join("ann")
+  game
+}
+
+// Plays a line that ann types.
+fn Game.answer(edit self, line: Str) -> Text {
+  some(:move(move)) = commands.parse(line) else panic("that's a move")
+  var tx = Tx.for_test()
+  @play(edit tx, "ann", move)
+}
+
+test "a lone plate is a raft of one, and its rim melts with it" {
+  var ice = building.grid(3)
+  for number in [1, 2] { ice.melt(number) }
+  _ = ice.chip(3, 200)
+  var game = game_on(ice)
+  expect ice.plates[3].rim == 100 and game.map().contains("\nSlush: 27400 kg.\n")
+  expect game.answer("MELT Raft 3") == "Plate 3 melts into slush."
+  expect game.map().contains("\nSlush: 28000 kg.\n")
+}
+
+test "melting a raft lists its plates in order, and leaves a piece that was cut off" {
+  var ice = building.full_bay(1).ice
+  for number in 1..=40 {
+    if number is not 10 | 2 | 9 | 4 | 5 { ice.melt(number) }
+  }
+
+  for pair in [Pair(10, 2), Pair(2, 9), Pair(9, 4), Pair(4, 5)] { ice.freeze(pair) }
+  var game = game_on(ice)
+  _ = game.answer("cut 9 4")
+  expect game.answer("melt raft 10") == "Plates 2 9 10 melt into slush."
+  expect game.bay.ice.plates == ice.plates.filter((number, _) => number is 4 | 5)
+  expect game.bay.ice.bonds == [bonds.Bond { pair: Pair(4, 5) }]
+  expect game.take_news("ann").text == ""
+}
+
+test "a raft that was left behind can be melted, and its owner keeps their points" {
+  var game = game_on(building.raft_of(["ann", "ann", "bo", "bo"]))
+  game.season.award([shares.Share { owner: "bo", points: 7 }])
+  _ = game.answer("cut 2 3")
+  expect game.answer("melt raft 4") == "Plates 3 4 melt into slush."
+  expect game.standings().contains("\nbo (away): 7 points, no plates\n")
+}
+
+test "a shared raft can't be melted while another of its owners is in the bay" {
+  var game = game_on(building.raft_of(["cy", "bo", "di", "bo", "ann"]))
+  for name in ["bo", "di"] { _ = game.join(name) }
+  before = copy game.bay.ice
+  expect game.answer("melt raft {each(1, 5)}") fails :not_yours(2, "bo")
+  expect game.answer("melt raft 4") fails :not_yours(4, "bo")
+
+  game.leave("bo")
+  expect game.answer("melt raft 5") fails :not_yours(3, "di")
+  expect game.bay.ice == before
+
+  game.leave("di")
+  expect game.answer("melt raft 5") == "Plates 1 2 3 4 5 melt into slush."
+}

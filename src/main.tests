@@ -34,7 +34,7 @@ test "a player starts and melts a plate, and a typo does no harm" with scenarios
     join("ann")
     expect send("ann", "start 5 5\r\n") == "Slush gathers into plate 1.\n"
     expect send("ann", "start -9223372036854775808 5\n") == "? That's too near the shore.\n"
-    expect send("ann", "melt one\n") == "? Try: melt PLATE\n"
+    expect send("ann", "melt one\n") == "? Try: melt [raft] PLATE\n"
     expect send("ann", "melt 1\nmelt 1\n") == "Plate 1 melts into slush.\n? There is no plate 1.\n"
     expect write_bytes("ann", "quit\n", 1s).is_closed()
   })
@@ -98,6 +98,45 @@ test "of those who melt a plate at once, only its owner does" with scenarios {
     _ = send("p1", "start 5 5\n")
     replies = simulate(only: [], () => tasks.map_index(3, i => send("p{i}", "melt 1\n")))
     expect replies.map(reply => reply.contains("Plate 1 melts")) == [false, true, false]
+  })
+}
+
+test "a raft melts in one go, and its ice and numbers are free again" with scenarios {
+  with_server(() => {
+    join("ann")
+    _ = await_news("ann", "start 14 11\nstart 19 11\nnudge 1 to 2\n", "freeze")
+    expect send("ann", "start 5 5\nmelt raft 2\n")
+      == "Slush gathers into plate 3.\nPlates 1 2 melt into slush.\n"
+
+    map = send("ann", "map\n")
+    expect not map.contains("Raft")
+    expect map.contains("\nLone plates: 3\n") and map.contains("\nSlush: 27300 kg.\n")
+    expect send("ann", "start 14 11\n") == "Slush gathers into plate 1.\n"
+  })
+}
+
+test "a raft can't be melted by another's plate, or by one that isn't there" with scenarios {
+  with_server(() => {
+    for name in ["ann", "bo"] { join(name) }
+    _ = await_news("bo", "start 14 11\nstart 19 11\nnudge 1 to 2\n", "freeze")
+    expect send("ann", "melt raft 2\nmelt raft 7\n")
+      == "? Plate 2 belongs to bo.\n? There is no plate 7.\n"
+    expect send("ann", "map\n").contains(", stiffness 1, plates 1 2\n")
+  })
+}
+
+test "a mistyped melt gets a hint, and a plain one melts just its plate" with scenarios {
+  with_server(() => {
+    join("ann")
+    _ = await_news("ann", "start 14 11\nstart 19 11\nnudge 1 to 2\n", "1 and 2 freeze")
+    _ = await_news("ann", "start 24 11\nnudge 3 to 2\n", "2 and 3 freeze")
+    for line in ["melt", "melt raft", "melt raft A", "melt raft 0", "melt raft 1 2"] {
+      expect send("ann", "{line}\n") == "? Try: melt [raft] PLATE\n"
+    }
+
+    expect send("ann", "map\n").contains(", stiffness 2, plates 1 2 3\n")
+    expect send("ann", "melt 3\n") == "Plate 3 melts into slush.\n"
+    expect send("ann", "look 1\n").contains("# Bond 1-2 ")
   })
 }
 
