@@ -264,3 +264,27 @@ test "a shared raft can't be melted while another of its owners is in the bay" {
   game.leave("di")
   expect game.answer("melt raft 5") == "Plates 1 2 3 4 5 melt into slush."
 }
+
+test "each seal on a melted raft slides off once, and doesn't score" {
+  var game = game_on(building.grid(4))
+  _ = game.run(137)
+  _ = game.join("bo")
+  expect game.map().contains("A fur seal rests on plate 1 for 1 s more.")
+
+  expect game.answer("melt raft 4") == "Plates 1 2 3 4 melt into slush."
+  expect game.take_news(each("ann", "bo")).text.lines() == [
+    "* A fur seal slides off plate 1, with too little ice under it.",
+    "* A fur seal slides off plate 2, with too little ice under it.",
+  ]
+  expect game.map().count("A fur seal wants 8 m2 for 100 kg, and waits 240 s.") == 2
+
+  _ = game.run(1)
+  expect game.season.scorers() == []
+}
+
+test "a raft of all the bay's ice melts in one go" {
+  var game = game_on(building.grid(8, 5))
+  all = List.filled_by(40, i => "{i + 1}").join(" ")
+  expect game.answer("melt raft {each(1, 23, 40)}") == "Plates {all} melt into slush."
+  expect game.bay.ice == Ice()
+}

@@ -125,6 +125,41 @@ test "a raft can't be melted by another's plate, or by one that isn't there" wit
   })
 }
 
+test "of those who melt an abandoned raft at once, one melts it all" with scenarios {
+  with_server(() => {
+    for name in ["ann", "p0", "p1", "p2"] { join(name) }
+    _ = await_news("ann", "start 14 11\nstart 19 11\nnudge 1 to 2\n", "freeze")
+    _ = send("ann", "quit\n")
+    replies =
+      simulate(only: [], () => tasks.map_index(3, i => send("p{i}", "melt raft {1 + i % 2}\n")))
+    expect replies.count(reply => reply.contains("Plates 1 2 melt into slush.")) == 1
+    expect replies.count(reply => reply.contains("? There is no plate")) == 2
+  })
+}
+
+test "a shared raft that's melted as its other owner returns goes whole or stays whole"
+    with scenarios {
+  with_server(() => {
+    for name in ["ann", "bo"] { join(name) }
+    _ = send("ann", "start 14 11\n")
+    _ = await_news("bo", "start 19 11\nnudge 2 to 1\n", "freeze")
+    expect send("ann", "melt raft 1\n").ends_with("? Plate 2 belongs to bo.\n")
+
+    _ = send("bo", "quit\n")
+    _ = receive("bo again")
+    (melter, owner) = simulate(
+      only: [],
+      () => tasks.all(() => send("ann", "melt raft 1\n"), () => send("bo again", "bo\nlook 2\n")),
+    )
+    map = send("ann", "map\n")
+    if owner.contains("Plate 2 is bo's") {
+      expect melter == "? Plate 2 belongs to bo.\n" and map.contains(", plates 1 2\n")
+    } else {
+      expect melter == "Plates 1 2 melt into slush.\n" and map.contains("Slush: 28000 kg.")
+    }
+  })
+}
+
 test "a mistyped melt gets a hint, and a plain one melts just its plate" with scenarios {
   with_server(() => {
     join("ann")

@@ -43,6 +43,8 @@ fn main() {
 
   _ = ask(clients[22], "look 23\n", "freeze together")
 
+  _ = ask(clients[22], "melt raft 23\n", "belongs to p")
+
   longest_line = "map".pad_end(256)
   for client in clients {
     client.add("{longest_line}\nwho\nlook 23\nseasons\nhelp\n".bytes)
@@ -54,6 +56,11 @@ fn main() {
       if not heard.contains(wanted) { panic("a reply is missing") }
     }
   }
+
+  // Everyone has left, so a newcomer can clear the bay.
+  newcomer = net.connect("127.0.0.1", port)
+  melts = List.filled_by(40, i => "melt raft {i + 1}\n").join("")
+  _ = ask(newcomer, "late\n{melts}map\n", "Slush: 28000 kg.")
 
   if exec.stop(server, :term, 10s) is not :exited(0) { panic("the server didn't stop cleanly") }
 }
