@@ -108,7 +108,12 @@ pub fn Bay.melt(edit self, numbers: [Number]) {
   proved require bonds.has_no_repeats(numbers), every number in numbers { @ice.plates.has(number) }
   claim removes_plates(old @ice, @ice, numbers)
 
-  for number in numbers { @ice.melt(number) }
+  for at, number in numbers {
+    invariant removes_plates(old @ice, @ice, numbers[..at])
+
+    @ice.melt(number)
+  }
+
   seals.settle(edit @seals, rafts.all(@ice), edit @happened)
 }
 

@@ -6,7 +6,7 @@ import ./bonds { Pair }
 import ./chart
 import ./commands { Aim, Move }
 import ./events { Event }
-import ./ice { Ice, has_same_plates, is_untouched, keeps_bonds }
+import ./ice { Ice, has_same_plates, is_untouched, keeps_bonds, removes_plates }
 import ./plates { Number }
 import ./players { Outbox, Players }
 import ./rafts
@@ -86,6 +86,12 @@ spec fn respects_bonds(before: Game, after: Ice, player: Str, move: Move) -> Boo
       :start(_) | :nudge(_, _, _) => false
     }
   }
+}
+
+// The player may handle the plate, and every other in its raft.
+spec fn Game.may_melt_raft(self, player: Str, named: Number) -> Bool {
+  @may_handle(player, named)
+    and every number in rafts.around(@bay.ice, named).plates { @may_handle(player, number) }
 }
 
 // Each score has grown by just that player's shares of the rests that ended in the second.
@@ -230,6 +236,19 @@ pub fn Game.play(edit self, edit tx: Tx, player: Str, move: Move) -> Text {
     succeeds and not @bay.ice.plates.has(number)
   }
 
+  // A raft melts just when the player may handle all of it. Then nothing outside it changes, and
+  // the reply names its plates.
+  claim if move is :melt_raft(number) {
+    if (old self).may_melt_raft(player, number) {
+      raft = rafts.around(old @bay.ice, number).plates
+      succeeds
+        and removes_plates(old @bay.ice, @bay.ice, raft)
+        and result == describe_melting(raft.sorted())
+    } else {
+      fails and identical(self, old self)
+    }
+  }
+
   reply = @apply(player, move)
   @handle_events(edit tx, @bay.take_events())
   reply
@@ -258,10 +277,7 @@ fn Game.apply(edit self, player: Str, move: Move) -> Text {
       "You cut the bond. It can't freeze again for {wet_after_cut} s."
     }
     :melt(number) => @melt(player, [number])
-    :melt_raft(number) => {
-      if @refusal_to_handle(player, number) is some(refusal) { fail refusal }
-      @melt(player, rafts.around(@bay.ice, number).plates.sorted())
-    }
+    :melt_raft(number) => @melt_raft(player, number)
   }
 }
 
@@ -276,6 +292,23 @@ fn Game.cut(edit self, player: Str, one: Number, other: Number) {
   @bay.cut(Pair(one, other))
 }
 
+fn Game.melt_raft(edit self, player: Str, number: Number) -> Text {
+  claim if (old self).may_melt_raft(player, number) {
+    raft = rafts.around(old @bay.ice, number).plates
+    succeeds
+      and removes_plates(old @bay.ice, @bay.ice, raft)
+      and result == describe_melting(raft.sorted())
+  } else {
+    fails and identical(self, old self)
+  }
+
+  if @refusal_to_handle(player, number) is some(refusal) { fail refusal }
+  raft = rafts.around(@bay.ice, number).plates
+  numbers = raft.sorted()
+  prove every each: Number { numbers.has(each) == raft.has(each) }
+  @melt(player, numbers)
+}
+
 // Melts all of these plates, or none if there's one that the player may not handle.
 fn Game.melt(edit self, player: Str, numbers: [Number]) -> Text {
   proved require bonds.has_no_repeats(numbers)
@@ -283,6 +316,12 @@ fn Game.melt(edit self, player: Str, numbers: [Number]) -> Text {
   // Nobody melts the plate of another player who is in the bay.
   claim every kept, plate in old @bay.ice.plates {
     @bay.ice.plates.has(kept) or plate.owner == player or not @players.has(plate.owner)
+  }
+
+  claim if every number in numbers { (old self).may_handle(player, number) } {
+    succeeds and removes_plates(old @bay.ice, @bay.ice, numbers)
+  } else {
+    fails and identical(self, old self)
   }
 
   for number in numbers {

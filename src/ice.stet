@@ -48,13 +48,18 @@ pub spec fn adds_plate(before: Ice, after: Ice, added: Number, owner: Str) -> Bo
   }
 }
 
-// These plates are gone, and the other plates and the bonds between them are left.
+// These plates and their bonds are gone, and every other plate and bond is just as it was.
 pub spec fn removes_plates(before: Ice, after: Ice, gone: [Number]) -> Bool {
   every number: Number {
-    after.owner_of(number) == if gone.has(number) { none } else { before.owner_of(number) }
+    if gone.has(number) {
+      not after.plates.has(number)
+    } else {
+      identical(after.plates.get(number), before.plates.get(number))
+    }
   }
-    and every bond in before.bonds {
-      gone.has(bond.pair.low) or gone.has(bond.pair.high) or after.has_bond(bond.pair)
+    and every bond: Bond {
+      after.bonds.has(bond)
+        == (before.bonds.has(bond) and not gone.has(bond.pair.low) and not gone.has(bond.pair.high))
     }
 }
 
