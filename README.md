@@ -45,7 +45,8 @@ In a few seconds the plates freeze into a raft that a fur seal will take. An emp
 - **The thaw.** Each second takes one off the season's count, and the thaw comes just when that runs out. Then all the ice is slush, and the next season starts with its whole length and no plate, bond, seal or point. The warnings, the new swell, and that no plates start the season wet are only tested.
 - **Collisions.** When two rafts run into each other at up to 0.5 m/s, nothing is chipped, and they freeze unless the two plates are still wet from a knock, a crack or a cut. Any faster, they don't freeze, and just those two plates lose some edge, if they have any. That leaves every pair of plates between the rafts wet, and a wet pair never freezes. Drifting, even into the shore, chips nothing. Which plates touch, how fast, and how long they stay wet are only tested.
 - **The swell.** Apart from the thaw, a second breaks a bond only while the swell runs, if that bond was strained before the second began and its raft is too stiff. A raft's stiffness, each swell's limit, how long a bond is strained first, and that the swell does crack such rafts are only tested.
-- **Moves.** No plate ever changes hands, and only `melt` or the thaw removes one. A nudge changes only the plates of one raft, and no other move changes a plate that stays. A move breaks no bond but the one that it cuts, or those of the plate that it melts. You're in the bay from joining until you leave. Meanwhile nobody else can join by your name, melt your plate, nudge a raft by it, or cut a bond between two of yours. You're never refused melting your own. That each connection plays and leaves under its own name is only tested.
+- **Moves.** No plate ever changes hands, and only `melt` or the thaw removes one. A nudge changes only the plates of one raft, and no other move changes a plate that stays. A move breaks no bond but the one that it cuts, or those of the plates that it melts. You're in the bay from joining until you leave. Meanwhile nobody else can join by your name, melt your plate, nudge a raft by it, or cut a bond between two of yours. You're never refused `melt PLATE` for your own. That each connection plays and leaves under its own name is only tested.
+- **Melting a raft.** `melt raft` works just when the plate is there, and every plate of its raft is yours or an absent player's. Then all of those are gone, every other plate and bond is just as it was, and the reply is made from a sorted list of exactly those plates. Otherwise it's refused, and nothing changes. How the reply writes out that list, which refusal you get, and that each seal's slide is announced once are only tested.
 - **The map.** Its list has a line for every raft of two or more plates, every strained bond and every seal. Its picture has a label for every plate and a `!!` for every strained bond, and nothing covers them. Where they're drawn, what the lines and labels say, the line of lone plates, and framing and joining the parts are only tested.
 - **The clock.** Working out a second always ends, and no state of the game can make it panic, short of a score or a season's number of 2^63. That doesn't cover running out of memory, and that the server runs one each second is only tested.
 
