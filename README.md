@@ -39,20 +39,24 @@ In a few seconds the plates freeze into a raft that a fur seal will take. An emp
 ## What's proved
 - **Ice.** The slush and the plates always weigh the same in all, and what's chipped off an edge becomes rim or slush.
 - **Rafts.** The plates of a raft are joined by chains of bonds, no bond leads out of it, and every plate is in exactly one raft.
-- **Seals.** After every move and every second, the seals on each raft fit within the room and the flotation of its plates, and each lies on a plate of its own that's still there. No second ends with a seal in the water that some raft could take. A seal stays until its rest is over, as long as its plate does and its raft can carry all its seals. Each plate's room and flotation, each seal's size, the length of a rest, which raft a seal picks and which seals an overloaded raft keeps are only tested.
-- **Shares.** A rested seal's shares add up to exactly its points. Each owner of its raft has one, and nobody else does. A share is its owner's part rounded down, or one point more, and more plates never earn less. Until the thaw, a second adds to each score just that player's shares of the rests that the bay reports, and no move, joining or leaving changes one. Each seal's points, who gets a leftover point, and that the bay reports each finished rest once and no others are only tested.
-- **Winners.** If anyone scored, a season's end puts on the record exactly those with the most points. A result there never changes, and is dropped only once there are ten newer ones. That the last second's points count toward it, and how it's announced and listed, are only tested.
-- **The thaw.** Each second takes one off the season's count, and the thaw comes just when that runs out. Then all the ice is slush, and the next season starts with its whole length and no plate, bond, seal or point. The warnings, the new swell, and that no plates start the season wet are only tested.
-- **Collisions.** When two rafts run into each other at up to 0.5 m/s, nothing is chipped, and they freeze unless the two plates are still wet from a knock, a crack or a cut. Any faster, they don't freeze, and just those two plates lose some edge, if they have any. That leaves every pair of plates between the rafts wet, and a wet pair never freezes. Drifting, even into the shore, chips nothing. Which plates touch, how fast, and how long they stay wet are only tested.
-- **The swell.** Apart from the thaw, a second breaks a bond only while the swell runs, if that bond was strained before the second began and its raft is too stiff. A raft's stiffness, each swell's limit, how long a bond is strained first, and that the swell does crack such rafts are only tested.
-- **Moves.** No plate ever changes hands, and only `melt` or the thaw removes one. A nudge changes only the plates of one raft, and no other move changes a plate that stays. A move breaks no bond but the one that it cuts, or those of the plates that it melts. You're in the bay from joining until you leave. Meanwhile nobody else can join by your name, melt your plate, nudge a raft by it, or cut a bond between two of yours. You're never refused `melt PLATE` for your own. That each connection plays and leaves under its own name is only tested.
-- **Melting a raft.** `melt raft` works just when the plate is there, and every plate of its raft is yours or an absent player's. Then all of those are gone, every other plate and bond is just as it was, and the reply is made from a sorted list of exactly those plates. Otherwise it's refused, and nothing changes. How the reply writes out that list, which refusal you get, and that each seal's slide is announced once are only tested.
-- **The map.** Its list has a line for every raft of two or more plates, every strained bond and every seal. Its picture has a label for every plate and a `!!` for every strained bond, and nothing covers them. Where they're drawn, what the lines and labels say, the line of lone plates, and framing and joining the parts are only tested.
-- **The clock.** Working out a second always ends, and no state of the game can make it panic, short of a score or a season's number of 2^63. That doesn't cover running out of memory, and that the server runs one each second is only tested.
+- **Seals.** After every move and every second, each raft has the room and the flotation for its seals, and each of them lies on a plate of its own. No second ends with a seal in the water that some raft could take. A seal stays until its rest is over, as long as its plate does and its raft can carry all its seals. Which raft a seal picks, and which seals an overloaded raft keeps, are only tested.
+- **Shares.** A rested seal's shares add up to exactly its points, and go only to its raft's owners. Each owner gets their part rounded down, or one point more, and more plates never earn less. Until the thaw, shares are all that changes a score. Who gets a leftover point is only tested. So is that every finished rest is paid for just once, and no unfinished one is.
+- **Winners.** If anyone scored, the season's recorded winners are exactly those with the most points. A result never changes, and is dropped only once there are ten newer ones. That points from the season's last second count is only tested.
+- **The thaw.** It comes just when the season's seconds run out. Then all the ice is slush, and the next season starts with its whole length and no plate, bond, seal or point. That the swell starts over, and that no wait to freeze carries over, are only tested.
+- **Collisions.** Rafts that run into each other at up to 0.5 m/s aren't chipped, and they freeze together unless the two plates that touch are waiting to freeze. Any faster, they don't freeze, and just those two plates lose some edge, if they have any. No plate of one raft can then freeze to the other until a wait is over. Drifting, even into the shore, chips nothing. Which plates touch and how fast is only tested. So is that a crack or a cut also starts a wait, and nothing else does.
+- **The swell.** Only a move, the thaw or a running swell breaks a bond. The swell breaks one only if it was strained already and its raft is too stiff. That the swell does crack such rafts is only tested.
+- **Moves.** No plate ever changes hands, and only `melt` or the thaw removes one. A nudge changes only the plates of one raft, and no other move changes a plate that stays. A move breaks no bond but the one that it cuts, or those of the plates that it melts. You're never refused `melt PLATE` for your own. That `start`, `nudge` and `cut` work whenever they should is only tested.
+- **Your plates.** While you're in the bay, nobody else can join by your name, melt your plate, nudge a raft by it, or cut a bond between two of yours. But others can push your raft by a plate in it that's theirs or an absent player's, and a dropped connection counts as leaving. That each connection plays and leaves under its own name is only tested.
+- **Melting a raft.** `melt raft` works just when the plate exists, and every plate of its raft is yours or an absent player's. Then the whole raft is gone, and every other plate and bond is just as it was. Otherwise it's refused, and nothing changes. The reply is given exactly the melted plates, lowest first, but writing them out is only tested.
+- **The map.** The picture has a label for every plate and a `!!` for every strained bond, and nothing covers them. The list below it has every raft of two or more plates, every strained bond and every seal. That two waiting seals whose lines read the same get a line each is only tested. So are the line of lone plates, where things are drawn, and putting the picture and the list together.
+- **The clock.** Working out a second of the game always ends and never crashes, unless memory runs out, or a score or a season's number reaches 2^63. That the server works out one each second is only tested.
 
-Motion, what `who` lists, the news and the protocol are only tested.
+These are only tested, in all of the rules above:
+- The game's figures: a plate's room and flotation, a seal's size and points, how much a knock chips, a raft's stiffness, a swell's limit, and how long a rest, a strain or a wait to freeze lasts.
+- How rafts move.
+- Reading what you type, and what you're told: replies, which refusal you get, the news and warnings, `who`, `look`, `seasons`, and the words on the map.
 
-A command's own lookups and arithmetic are checked at run time, and so is that the map has room for its marks and letters for its rafts. A failure there undoes the move and ends that one connection.
+A command's own lookups and arithmetic are checked each time it runs, and so is that the map has room for its marks and letters for its rafts. If such a check fails, the move is undone and that one connection ends.
 
 ## The code
 In src/, `sea`, `plates`, `bonds`, `ice` and `rafts` are what the bay is made of. `motion`, `swell` and `seals` are what happens in it, and `bay` runs them. `shares` divides a seal's points, and `seasons` keeps the clock, the scores and the record. `game` adds the players, `commands` is what they type, `chart` and `canvas` are what they see, and `talk` and `main` serve it.
