@@ -1,9 +1,18 @@
 // What players see, from the real main on a simulated network and clock.
+import net
 import tasks
 import server/scenarios { checkpoint, close, send_sigterm, wait, write_bytes, write_bytes_until }
 
 fn with_server(scenario: fn()) {
   scenarios.run(main, settings: ["--listen", "127.0.0.1:8090", "--seed", "1"], scenario)
+}
+
+// Begins the scenario just after the bay's first second.
+fn with_seed_8(scenario: fn()) {
+  scenarios.run(main, settings: ["--listen", "127.0.0.1:8090", "--seed", "8"], () => {
+    wait(1.1s)
+    scenario()
+  })
 }
 
 fn with_seasons_of(length: Str, scenario: fn()) {
@@ -89,6 +98,42 @@ test "someone who is refused my name and hangs up doesn't put me out of the bay"
     close("impostor")
     _ = receive("bo")
     expect send("bo", "melt 1\n").contains("? Plate 1 belongs to ann.\n")
+  })
+}
+
+// The simulated network takes 32 KB for a client that doesn't read, even in a partition. So ann
+// asks for a little more than that, and from then on her machine takes only what she reads.
+fn join_ann_with_backlog() -> net.Conn {
+  :ok(ann) = Net.connect("127.0.0.1", 8090) else panic("the server is listening")
+  expect Net.write(ann, "ann\nstart 14 11\n{"map\n".repeat(17)}") is :sent
+  ann
+}
+
+test "a player whose machine takes nothing gets her name back, and a watcher stays" with scenarios {
+  with_seed_8(() => {
+    join("bo")
+    ann = join_ann_with_backlog()
+    wait(75s)
+    expect send("ann", "ann\n").ends_with("\nWelcome, ann. Type help to learn the game.\n")
+    expect send("ann", "who\n").ends_with("\nann: 0 points, plates 1\nbo: 0 points, no plates\n")
+    expect Net.write(ann, "who\n") is :closed
+  })
+}
+
+test "an outage of 20 s costs nothing" with scenarios {
+  with_seed_8(() => {
+    join("bo")
+    ann = join_ann_with_backlog()
+    var heard = List<u8>()
+    for second in 1..=200 {
+      wait(1s)
+      if second >= 20 { _ = Net.read_some(ann, edit heard, 1 << 20) }
+      expect send("newcomer", "ann\nbo\n").count("? Someone here has that name.") == 2
+    }
+
+    text = heard.utf8_lossy()
+    expect text.lines().filter(line => line.starts_with("*")) == receive("bo").lines()
+    expect text.contains("* The swell has passed.")
   })
 }
 
