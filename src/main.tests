@@ -137,6 +137,44 @@ test "an outage of 20 s costs nothing" with scenarios {
   })
 }
 
+// After a pause of under a minute, ann's machine takes a few bytes, which is never all that waits.
+data Sip { pause: Int, size: Int } where 1 <= pause < 60 and 1 <= size <= 400
+type Sips = List<Sip> where it.size <= 4
+
+// In this second she asks for maps, and may leave a line unfinished. Fifteen or so more fill the
+// server's own buffer, and then its write has to wait.
+data Typing { second: u8, maps: Int, is_unfinished: Bool } where 0 <= maps <= 20
+
+test "a player is dropped just when she has taken nothing for a minute, whatever she types" (
+  sips: Sips,
+  typings: List<Typing>,
+) with scenarios {
+  with_seed_8(() => {
+    join("bo")
+    ann = join_ann_with_backlog()
+    var heard = List<u8>(), last_sip = 0, sips_taken = 0
+    for second in 1..=sips.sum(sip => sip.pause) + 75 {
+      for typing in typings.filter(typing => typing.second == second) {
+        _ = Net.write(
+          ann,
+          "map\n".repeat(typing.maps) + if typing.is_unfinished { " " } else { "" },
+        )
+      }
+
+      wait(1s)
+      if sips.get(sips_taken) is some(sip) and second == last_sip + sip.pause {
+        expect Net.read_some(ann, edit heard, sip.size) == :ok(sip.size)
+        last_sip = second
+        sips_taken += 1
+      }
+
+      if second == last_sip + 59 { expect send("bo", "who\n").contains("\nann: ") }
+    }
+
+    expect send("bo", "who\n").contains("\nann (away): 0 points, plates 1\nbo: ")
+  })
+}
+
 test "of those who melt a plate at once, only its owner does" with scenarios {
   with_server(() => {
     for i in 0..3 { join("p{i}") }
