@@ -16,6 +16,7 @@
 10. The thaw comes only when the season's time is up. It loses no ice, and no plate, bond, seal or point reaches the next season.
 11. `melt raft` changes no plate or bond outside the raft that I named.
 12. Its reply names exactly the plates that melted, and if it's refused, nothing has changed.
+13. A connection that has taken nothing of what I was sent for a minute doesn't keep my name from me, and I'm never dropped just for watching.
 
 ## Other rules
 - The bay is 36 m by 22 m, and has ice for 40 fresh plates. A player may have 12 plates.
@@ -39,4 +40,5 @@
 - On the map, a plate's label or a `!!` that would overlap another moves to the nearest free place. A `+` may be covered.
 - News of bonds and knocks goes to those with plates in the rafts concerned. News of seals and the swell goes to everyone.
 - Names are 1 to 16 letters or digits, and case doesn't matter in them or in commands.
-- The server holds 200 connections. It hangs up on a bad name, a minute's silence before a whole name, ten minutes' silence partway through a command, a line over 256 bytes, a minute in which a client takes none of what's waiting for it, or 64 KB of news that it couldn't send.
+- The server holds 200 connections. It hangs up on a bad name, a minute's silence before a whole name, ten minutes' silence partway through a command, a line over 256 bytes, or 64 KB of news that it couldn't send.
+- Once a client's machine has taken none of what's waiting for it for a minute, however little that is, the server hangs up within another 15 s, with no goodbye. A newcomer never pushes out a connected player.

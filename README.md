@@ -34,6 +34,7 @@ In a few seconds the plates freeze into a raft that a fur seal will take. An emp
 - Nothing is saved over a restart, not even the record of seasons.
 - Names have no passwords, since this is a game among friends. Whoever gives an absent player's name has their plates and points.
 - An idle player keeps their plates until the thaw.
+- If your network vanishes, the server hangs up once your machine has taken none of what it was sent for a minute. Then you can come back by your name. That needs the server's system to tell what a client has taken. Linux and macOS do, but Windows doesn't and gVisor may not. There your name stays taken until the system gives up on the connection, which can take many minutes.
 - Plates may ride over each other in a crush, and keep their room.
 
 ## What's proved
@@ -54,9 +55,10 @@ In a few seconds the plates freeze into a raft that a fur seal will take. An emp
 These are only tested, in all of the rules above:
 - The game's figures: a plate's room and flotation, a seal's size and points, how much a knock chips, a raft's stiffness, a swell's limit, and how long a rest, a strain or a wait to freeze lasts.
 - How rafts move.
+- Hanging up on a client that takes nothing, and keeping one that only watches. `PROGRAM=tmp/main slow/outages.py` tries that with real lost packets, in four minutes.
 - Reading what you type, and what you're told: replies, which refusal you get, the news and warnings, `who`, `look`, `seasons`, and the words on the map.
 
 A command's own lookups and arithmetic are checked each time it runs, and so is that the map has room for its marks and letters for its rafts. If such a check fails, the move is undone and that one connection ends.
 
 ## The code
-In src/, `sea`, `plates`, `bonds`, `ice` and `rafts` are what the bay is made of. `motion`, `swell` and `seals` are what happens in it, and `bay` runs them. `shares` divides a seal's points, and `seasons` keeps the clock, the scores and the record. `game` adds the players, `commands` is what they type, `chart` and `canvas` are what they see, and `talk` and `main` serve it.
+In src/, `sea`, `plates`, `bonds`, `ice` and `rafts` are what the bay is made of. `motion`, `swell` and `seals` are what happens in it, and `bay` runs them. `shares` divides a seal's points, and `seasons` keeps the clock, the scores and the record. `game` adds the players, `commands` is what they type, `chart` and `canvas` are what they see, and `talk` and `main` serve it. `stalls` notices a client that has stopped taking what it's sent.

@@ -78,6 +78,7 @@ def vanishes_for_good(half_line):
 
 def vanishes_for_20_s():
     with fresh_bay() as (port, ann, bo):
+        time.sleep(15)  # The first news comes in second 30, and she should miss some.
         ann.vanish()
         for second in range(200):
             if second == 20:

@@ -7,6 +7,7 @@ import ./chart
 import ./commands { Command }
 import ./game { Shared }
 import ./players
+import ./stalls { Progress }
 
 const max_line_size = 256
 const max_players = 200
@@ -24,26 +25,39 @@ unique type Player { name: Text } cleanup leave(name)
 fn leave(name: Str) { shared_state.change(Shared, (game, _) => game.leave(name)) }
 
 pub fn handle_connection(edit connection: listener.Connection) {
-  connection.send("The Pancake Ice Nursery. What's your name?\n")
-  player = admit(edit connection) else return
-  connection.send("Welcome, {player.name}. Type help to learn the game.\n")
+  socket = connection.socket
+  with Progress = stalls.Watch() {
+    tasks.cancel_when(
+      () => converse(edit connection),
+      () => stalls.wait_for_stall(socket),
+    ) catch why {
+      // The listener mistakes a canceled read for a shutdown, which would get a goodbye.
+      fail if Progress.has_stalled() { listener.EndReason.aborted } else { why }
+    }
+  }
+}
 
-  // A player may only want to watch. TCP keepalive drops one who has gone.
+fn converse(edit connection: listener.Connection) {
+  stalls.send(edit connection, "The Pancake Ice Nursery. What's your name?\n")
+  player = admit(edit connection) else return
+  stalls.send(edit connection, "Welcome, {player.name}. Type help to learn the game.\n")
+
+  // A player may only want to watch. One who has gone stalls on the next news.
   connection.idle_timeout = forever
   connection.read_timeout = 10m  // for the rest of a line
   loop {
     news = shared_state.change(Shared, (game, _) => game.take_news(player.name))
-    connection.send(news.text)
+    stalls.send(edit connection, news.text)
     if news.is_last { return }
 
     line = read_line_unless_news(edit connection, player.name) else continue
     command = commands.parse(line) else {
-      connection.send("? {commands.hint(line)}\n")
+      stalls.send(edit connection, "? {commands.hint(line)}\n")
       continue
     }
 
     reply = answer(player.name, command) catch refusal { "? {refusal.message()}" }
-    connection.send("{reply}\n")
+    stalls.send(edit connection, "{reply}\n")
     if command is :quit { return }
   }
 }
@@ -63,12 +77,15 @@ fn admit(edit connection: listener.Connection) -> Player? {
   loop {
     connection.mark_idle()
     name = commands.parse_name(connection.read_line(max_line_size).utf8_lossy()) else {
-      connection.send("? A name is 1 to {commands.max_name_size} letters or digits. Goodbye.\n")
+      stalls.send(
+        edit connection,
+        "? A name is 1 to {commands.max_name_size} letters or digits. Goodbye.\n",
+      )
       return none
     }
 
     if shared_state.change(Shared, (game, _) => game.join(name)) { return Player { name } }
-    connection.send("? Someone here has that name. Pick another.\n")
+    stalls.send(edit connection, "? Someone here has that name. Pick another.\n")
   }
 }
 
