@@ -335,6 +335,36 @@ test "two players' plates freeze together, and only they hear of it" with scenar
   })
 }
 
+fn starts(spots: [Str]) -> Text { spots.map(spot => "start {spot}\n").join("") }
+
+fn nudges(numbers: [Int], aim: Str) -> Text {
+  numbers.map(number => "nudge {number} {aim}\n").join("")
+}
+
+test "both owners hear every crack of a raft that breaks in three, and a watcher hears none"
+    with scenarios {
+  with_seed_8(() => {
+    _ = send("bo", "bo\nstart 10 7\n")
+    _ = send("ann", "ann\n" + starts(["18 11", "22 7", "22 11", "26 7", "26 11"]))
+    _ = send("bo", "nudge 1 to 2\n")
+    _ = send("ann", nudges([3, 4, 5, 6], "to 2"))
+    join("cy")
+    wait(119s)
+    for name in ["ann", "bo"] {
+      heard = receive(name)
+      expect heard.lines().filter(line => line.contains("Crack!")) == [
+        "* Crack! The swell breaks bond 3-4.",
+        "* Crack! The swell breaks bond 4-6.",
+        "* Crack! The swell breaks bond 1-3.",
+      ]
+    }
+
+    overheard = receive("cy")
+    expect overheard.contains("The swell has passed.")
+    expect not overheard.contains("groans") and not overheard.contains("Crack!")
+  })
+}
+
 test "a hard nudge makes a knock" with scenarios {
   with_server(() => {
     join("ann")
