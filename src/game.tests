@@ -1,5 +1,7 @@
+import random
 import ./building
 import ./commands { Direction, Strength }
+import ./motion
 
 // Ann and Bo are in the bay, and own these plates by turns.
 fn game_with(spots: [(Int, Int)]) -> Game {
@@ -37,6 +39,61 @@ test "news of two rafts reaches the owner of either, even if the other has left"
   game.leave(leaves)
   game.handle_events(edit tx, [:cracked(Pair(1, 2))])
   expect game.take_news(stays).text == "* Crack! The swell breaks bond 1-2.\n"
+}
+
+// Runs a second. Each player has to hear of just the cracks, and the other events, in the rafts in
+// which they had a plate when the swell came to flex them.
+fn Game.run_checking_news(edit self) {
+  var uncracked = copy @bay.ice, tx = Tx.for_test()
+  _ = motion.run_one_second(edit uncracked)
+  happened = one_second_later(@bay).happened
+  @run_one_second(edit tx)
+
+  for player in @players.names() {
+    theirs = @plates_of(player).flat_map(number => rafts.around(uncracked, number).plates)
+    heard = @take_news(player).text.lines().map(line => "{line}")
+    broken = uncracked.bonds
+      .map(bond => bond.pair)
+      .filter(pair => theirs.has(pair.low) and not @bay.ice.has_bond(pair))
+    expect heard.filter(line => line.contains("Crack!"))
+      == broken.map(pair => "* Crack! The swell breaks bond {pair.label()}.")
+
+    news = happened.filter(
+      event => theirs.any(number => event.place()?.has(number) else false) or event.place() is none
+    )
+    expect heard == news.map(event => "* {event.message(@bay.ice)}")
+  }
+}
+
+test "owners hear of just what happens in their rafts, however the swell breaks them" (seed: u64) {
+  set_time_limit(120s)
+  var game = Game { bay: Bay(seed) }, rng = random.new(seed)
+  for i in 0..18 {
+    _ = game.apply("p{rng.below(12)}", :start(vec2(F64(8 + i % 6 * 4), F64(7 + i / 6 * 4))))
+  }
+
+  for _ in 0..120 {
+    number = Number(rng.between(1, 18))
+    target = Number(rng.between(1, 18))
+    owner = game.bay.ice.plates[number].owner
+    _ = game.apply(owner, :nudge(number, :between(target, target), :soft)) catch :same_raft {}
+
+    visitor = "p{rng.below(13)}"
+    if rng.below(4) == 0 { game.leave(visitor) } else { _ = game.join(visitor) }
+    game.run_checking_news()
+  }
+}
+
+test "a bond that freezes or groans as its raft cracks is news to all the pieces, as is a knock" {
+  var ice = building.raft_of(["ann", "bo", "bo", "cy"]), tx = Tx.for_test()
+  for pair in [Pair(1, 2), Pair(3, 4)] { ice.snap(pair, 20) }
+  chips = plates.Chips { to_rim: 0, to_slush: 0 }
+  event = each(Event.froze(Pair(2, 3)), :strained(Pair(2, 3)), :knocked(Pair(3, 4), chips))
+
+  var game = game_on(ice)
+  game.handle_events(edit tx, [event, :cracked(Pair(1, 2))])
+  expect game.take_news("ann").text
+    == "* {event.message(ice)}\n* Crack! The swell breaks bond 1-2.\n"
 }
 
 test "the compass runs clockwise from the top of the map" {
