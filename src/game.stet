@@ -2,7 +2,7 @@
 import shared_state { SharedState, Tx, Visitor }
 import vectors { vec2 }
 import ./bay { Bay, cracks_fairly, wet_after_cut }
-import ./bonds { Pair }
+import ./bonds { Bond, Pair }
 import ./chart
 import ./commands { Aim, Move }
 import ./events { Event }
@@ -188,16 +188,21 @@ fn Game.handle_events(edit self, edit tx: Tx, happened: [Event]) {
     if event is :rested(kind, number) { @season.award(shares.of_rest(kind, number, @bay.ice)) }
 
     message = event.message(@bay.ice)
-    for player in @audience(event) { @players.tell(edit tx, player, message) }
+    for player in @audience(event, happened) { @players.tell(edit tx, player, message) }
   }
 }
 
-fn Game.audience(self, event: Event) -> List<Text> {
-  proved require if event.place() is some(place) { @bay.ice.has_plates(place) }
+// The rafts are taken as they were before the cracks that have just happened, since a piece that
+// broke off may be far from the event.
+fn Game.audience(self, event: Event, happened: [Event]) -> List<Text> {
+  proved require happened.has(event), events.are_traceable(happened, @bay.ice)
 
-  pair = event.place() else return @players.names()
-  owners = rafts.around(@bay.ice, pair.low).owners(@bay.ice)
-  owners.union(rafts.around(@bay.ice, pair.high).owners(@bay.ice)).keys()
+  place = event.place() else return @players.names()
+  cracked = happened.filter_map(each => if each is :cracked(pair) { Bond { pair } } else { none })
+  joining = @bay.ice.bonds + cracked
+  prove every bond in joining { @bay.ice.has_plates(bond.pair) }
+  concerned = bonds.group_around(place.low, joining) + bonds.group_around(place.high, joining)
+  Set.of(concerned.map(number => @bay.ice.plates[number].owner)).keys()
 }
 
 pub fn Game.map(self) -> Text { "{chart.map(@bay)}\n{@season.describe()}" }

@@ -10,12 +10,6 @@ pub data Raft { plates: List<Number>, room: Size, flotation: Size }
 
 pub fn Raft.has(self, number: Number) -> Bool { @plates.has(number) }
 
-pub fn Raft.owners(self, ice: Ice) -> Set<Text> {
-  proved require @is_in(ice)
-
-  Set.of(@plates.map(number => ice.plates[number].owner))
-}
-
 pub fn Raft.bonds(self, ice: Ice) -> List<Bond> { ice.bonds.filter(bond => @has(bond.pair.low)) }
 
 pub fn Raft.stiffness(self, ice: Ice) -> Int { @bonds(ice).sum(bond => bond.hardness()) }
