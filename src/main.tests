@@ -3,6 +3,7 @@ import net
 import tasks
 import server/scenarios { checkpoint, close, send_sigterm, wait, write_bytes, write_bytes_until }
 import ./commands
+import ./reading
 
 fn with_server(scenario: fn()) {
   scenarios.run(main, settings: ["--listen", "127.0.0.1:8090", "--seed", "1"], scenario)
@@ -395,6 +396,21 @@ test "everyone sees a new plate on the map" with scenarios {
     expect send("bo", each("map\n", "\r\n")).contains("Lone plates: 1\n")
     expect send("bo", "look 1\n").starts_with("Plate 1 is ann's, at 18 11.\n")
     expect send("bo", "look 2\n") == "? There is no plate 2.\n"
+  })
+}
+
+test "labels don't run together in a crush" with scenarios {
+  with_seed_8(() => {
+    spots = ["2 6", "6 6", "10 2", "14 2", "14 14", "18 10", "22 6", "22 10", "22 14"]
+    _ = send("ann", "ann\n" + starts(spots))
+    for _ in 1..=13 {
+      _ = send("ann", nudges([1, 2, 3, 4, 5, 6, 7, 8, 9], "nw hard"))
+      wait(900ms)  // Sending took the rest of the second.
+    }
+
+    map = send("ann", "map\n")
+    expect map.ends_with("ends in 1186 s.\n") and map.contains("\nLone plates: 1 2 4 6 7 8 9\n")
+    expect reading.labels(map) == ["1", "2", "4", "6", "7", "8", "9", "A3", "A5"]
   })
 }
 
