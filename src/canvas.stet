@@ -35,7 +35,7 @@ pub type Canvas {
 }
   claim @rows.size == sea.height and every row in @rows { row.size == columns }
 
-  // Nothing covers pinned text, and no two marks share a character.
+  // Nothing covers pinned text, no two marks share a character, and no two labels touch.
   claim every mark in @pinned {
     mark.row < @rows.size and appears_at(@rows[mark.row], mark.text.bytes, mark.column)
   }
@@ -44,9 +44,10 @@ pub type Canvas {
   }
 
 spec fn are_apart(one: Mark, other: Mark) -> Bool {
+  gap = if one.text == "!!" or other.text == "!!" { 0 } else { 1 }
   one.row != other.row
-    or one.column + one.text.size <= other.column
-    or other.column + other.text.size <= one.column
+    or one.column + one.text.size + gap <= other.column
+    or other.column + other.text.size + gap <= one.column
 }
 
 pub spec fn Canvas.times_pinned(self, text: Str) -> Int { @pinned.count(mark => mark.text == text) }

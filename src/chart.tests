@@ -2,6 +2,7 @@ import random
 import ./bonds { Bond, Pair }
 import ./building { grid, hard_grid }
 import ./ice { Ice }
+import ./reading
 
 test "plates are drawn with their outlines, rafts and bonds" {
   var ice = grid(3)
@@ -23,8 +24,8 @@ test "plates in the corners are drawn whole" {
   expect [`/\/\`, `{  1 }`, `\/\/`].all(part => map(bay).contains(part))
 }
 
-// Expects every raft, strained bond and seal both in the picture and in the list below it.
-// Returns the picture.
+// Expects every raft, strained bond and seal both in the picture and in the list below it, and the
+// labels to read as just the plates, once each. Returns the picture.
 fn checked_picture(bay: Bay) -> Text {
   lines = map(bay).lines().map(line => "{line}\n")
   drawn = lines[2..24].join("")
@@ -39,6 +40,10 @@ fn checked_picture(bay: Bay) -> Text {
 
     expect entries[at].count("@") == bay.seals.count(seal => seal.is_on(raft))
   }
+
+  numbers =
+    reading.labels(drawn).map(text => text.bytes.filter(byte => byte.is_digit()).utf8_lossy())
+  expect numbers.sorted() == bay.ice.plates.map((number, _) => "{number}").sorted()
 
   lone =
     bay.ice.plates.keys().filter(number => not bay.ice.bonds.any(bond => bond.pair.has(number)))
@@ -97,6 +102,28 @@ test "no mark hides another in crowded play" {
   }
 
   expect strains > 0 and rests > 0
+}
+
+test "the labels read as just the plates, however a full bay is heaped up" (seed: u64) {
+  var ice = grid(8, 5), rng = random.new(seed)
+  heap = vec2(36.0 * rng.float(), 22.0 * rng.float())
+  spread = 20.0 * rng.float()
+  for number, plate in copy ice.plates {
+    spot = heap + vec2(rng.float() - 0.5, rng.float() - 0.5) * spread
+    ice.shift([number], plates.off_the_shore(spot) - plate.position)
+  }
+
+  share_cut = rng.float()
+  for bond in copy ice.bonds {
+    ice.replace_bond(Bond { ..bond, strain: rng.below(100) })
+    if rng.float() < share_cut { ice.snap(bond.pair, 60) }
+  }
+
+  bay = Bay(seed, ice)
+  joined = rafts.all(ice).filter(raft => raft.plates.size > 1)
+  drawn = map(bay)
+  expect reading.labels(drawn) == ice.plates.map((number, _) => label(bay, joined, number)).sorted()
+  expect drawn.count("!!") == ice.bonds.count(bond => bond.is_strained())
 }
 
 test "a strained bond is drawn whole beside a long label, at any slant" {
