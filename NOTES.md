@@ -18,6 +18,7 @@
 12. Its reply names exactly the plates that melted, and if it's refused, nothing has changed.
 13. A connection that has taken nothing of what I was sent for a minute doesn't keep my name from me, and I'm never dropped just for watching.
 14. While I'm in the bay, I hear exactly once of each bond that the swell breaks in a raft that I had a plate in, and of no others.
+15. The labels that I can read in the picture are exactly the plates in the bay, once each.
 
 ## Other rules
 - The bay is 36 m by 22 m, and has ice for 40 fresh plates. A player may have 12 plates.
@@ -38,7 +39,7 @@
 - A swell is announced 30 s ahead and runs for 20 s. A raft that's as wide as it's long cracks from north to south. Strain eases once a raft is supple or the sea is calm.
 - A seal takes the raft with the least spare room that will do, and swims away after four minutes without one. No seal arrives while one of its kind is looking.
 - If a raft can't carry its seals any more, those that came to the bay first keep their places. The others slide off, and their rests start over. So does a seal whose own plate is melted.
-- On the map, a plate's label or a `!!` that would overlap another moves to the nearest free place. A `+` may be covered.
+- On the map, a plate's label or a `!!` that would overlap another moves to the nearest free place. So does a label that would touch another label on its row. A `!!` may touch either, and a `+` may be covered.
 - News of bonds and knocks goes to those with plates in the rafts concerned, as those were after that second's freezing and before its cracks. News of seals and the swell goes to everyone.
 - Names are 1 to 16 letters or digits, and case doesn't matter in them or in commands.
 - The server holds 200 connections. It hangs up on a bad name, a minute's silence before a whole name, ten minutes' silence partway through a command, a line over 256 bytes, or 64 KB of news that it couldn't send.

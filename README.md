@@ -49,7 +49,7 @@ In a few seconds the plates freeze into a raft that a fur seal will take. An emp
 - **Moves.** No plate ever changes hands, and only `melt` or the thaw removes one. A nudge changes only the plates of one raft, and no other move changes a plate that stays. A move breaks no bond but the one that it cuts, or those of the plates that it melts. You're never refused `melt PLATE` for your own. That `start`, `nudge` and `cut` work whenever they should is only tested.
 - **Your plates.** While you're in the bay, nobody else can join by your name, melt your plate, nudge a raft by it, or cut a bond between two of yours. But others can push your raft by a plate in it that's theirs or an absent player's, and a dropped connection counts as leaving. That each connection plays and leaves under its own name is only tested.
 - **Melting a raft.** `melt raft` works just when the plate exists, and every plate of its raft is yours or an absent player's. Then the whole raft is gone, and every other plate and bond is just as it was. Otherwise it's refused, and nothing changes. The reply is given exactly the melted plates, lowest first, but writing them out is only tested.
-- **The map.** The picture has a label for every plate and a `!!` for every strained bond, and nothing covers them. The list below it has every raft of two or more plates, every strained bond and every seal. That two waiting seals whose lines read the same get a line each is only tested. So are the line of lone plates, where things are drawn, and putting the picture and the list together.
+- **The map.** The picture has a label for every plate and a `!!` for every strained bond, and nothing covers them. No two labels touch on a row. That no label is repeated, and that nothing else reads as one, is only tested. The list below it has every raft of two or more plates, every strained bond and every seal. That two waiting seals whose lines read the same get a line each is only tested. So are the line of lone plates, where things are drawn, and putting the picture and the list together.
 - **The clock.** Working out a second of the game always ends and never crashes, unless memory runs out, or a score or a season's number reaches 2^63. That the server works out one each second is only tested.
 
 These are only tested, in all of the rules above:

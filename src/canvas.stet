@@ -25,8 +25,12 @@ fn Mark.center(self) -> Vector {
   vec2(F64(@column + @end()) / F64(2 * columns_per_meter), F64(@row) + 0.5)
 }
 
-fn Mark.overlaps(self, other: Mark) -> Bool {
-  @row == other.row and @column < other.end() and other.column < @end()
+fn Mark.is_label(self) -> Bool { @text != "!!" }
+
+// Two labels that touched would read as one, but a `!!` may touch anything.
+fn Mark.crowds(self, other: Mark) -> Bool {
+  gap = Int(@is_label() and other.is_label())
+  @row == other.row and @column < other.end() + gap and other.column < @end() + gap
 }
 
 pub type Canvas {
@@ -92,7 +96,7 @@ fn Canvas.nearest_free(self, center: Vector, text: Str) -> Mark {
     else panic("labels and strained bonds take up only a small part of the map")
 }
 
-fn Canvas.is_free(self, mark: Mark) -> Bool { not @pinned.any(other => other.overlaps(mark)) }
+fn Canvas.is_free(self, mark: Mark) -> Bool { not @pinned.any(other => other.crowds(mark)) }
 
 fn overwrite(edit row: List<u8>, column: Size, text: Str) {
   claim row.size == old row.size
@@ -123,6 +127,15 @@ test "pinned text moves to the nearest free place" {
   canvas.pin(vec2(2.0, 3.9), "A1")
   expect canvas.rows[3].starts_with("  C26@!! ")
   expect canvas.rows[4].starts_with("   A1 ")
+}
+
+test "a label that would touch another moves one place, and a !! can fill a gap" {
+  var canvas = Canvas()
+  for (x, text) in [(1.25, "1"), (1.8, "2"), (3.75, "3"), (3.0, "!!")] {
+    canvas.pin(vec2(x, 3.5), text)
+  }
+
+  expect canvas.rows[3].starts_with("  1 2!!3 ")
 }
 
 test "a full bay's labels stay whole, even if all are pinned to one spot" {
