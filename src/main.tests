@@ -377,6 +377,20 @@ test "a hard nudge makes a knock" with scenarios {
   })
 }
 
+test "a hard nudge from far off freezes, and the help says why" with scenarios {
+  with_seed_8(() => {
+    _ = send("ann", "ann\nstart 14 11\nstart 19 11\nnudge 1 to 2 hard\n")
+    wait(20s)
+    heard = await_news("ann", "nudge 1 to 2 hard\n", "Plates 1 and 2 freeze together.", 1m)
+    expect heard.count("Plates 1 and 2 knock") == 1
+    expect send("ann", "look 1\n")
+      .contains("\nIt's worn, with 100 kg of rough edge and 50 kg of rim.\n")
+
+    help = send("ann", "help\n").replace("\n", " ")
+    expect help.contains("the speed at which plates meet") and help.contains("knock from close by")
+  })
+}
+
 test "either owner can cut a bond, and nobody else" with scenarios {
   with_server(() => {
     for name in ["ann", "bo", "cy"] { join(name) }
