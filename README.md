@@ -24,7 +24,7 @@ In a few seconds the plates freeze into a raft that a fur seal will take. An emp
 | `help`, `quit` | |
 
 ## How to play
-- **Knock, then join.** Plates that meet at up to 0.5 m/s freeze together. Faster ones chip, and half of the chips pile up as rim. A fresh plate has 6 m2 and floats 70 kg. Two hard knocks make it round, with 5 m2 and 160 kg.
+- **Knock, then join.** Plates that meet at up to 0.5 m/s freeze together. Faster ones chip, and half of the chips pile up as rim. A fresh plate has 6 m2 and floats 70 kg. Two hard knocks make it round, with 5 m2 and 160 kg. What counts is the speed at which plates meet, and they slow as they glide. So knock from close by, since even a hard nudge from far off can end in a freeze.
 - **Stay supple.** A bond adds 1 to its raft's stiffness, 2 after a minute and 3 after two. A swell comes every two minutes, and the longer its waves, the less stiffness it allows. A raft that's too stiff strains across its middle (`!!` on the map) and cracks there, unless you cut bonds that it can spare.
 - **Host seals.** They run from a fur seal (8 m2, 100 kg, 10 points) to an elephant seal (35 m2, 1100 kg, 150 points). One that rests for two minutes scores for the owners of its raft, as it is when the rest ends, even those who are away.
 - **Earn your share.** You get the seal's points times your plates, divided by the raft's plates and rounded down. Leftover points go one each to the largest remainders, and among equal ones to whoever has the lowest-numbered plate in the raft. So two plates out of three earn 13 of a Ross seal's 20 points.

@@ -110,8 +110,11 @@ const guide = """
 
   A lone plate glides 5 m (soft), 10 m (firm) or 20 m (hard), slowing as it goes.
   Gentle contacts freeze into bonds. Hard knocks chip edges into rims, and a
-  rimmed plate floats far more. Bonds harden with age, and the swell cracks a
-  raft that has grown too stiff, so cut the bonds that it can spare.
+  rimmed plate floats far more. What counts is the speed at which plates meet,
+  so knock from close by. Even a hard nudge from far off can end in a freeze.
+
+  Bonds harden with age, and the swell cracks a raft that has grown too stiff,
+  so cut the bonds that it can spare.
 
   Each season ends in a thaw, when every plate melts and every seal leaves.
   Whoever has the most points wins, even if they're away, and the next season
