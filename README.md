@@ -25,7 +25,7 @@ In a few seconds the plates freeze into a raft that a fur seal will take. An emp
 
 ## How to play
 - **Knock, then join.** Plates that meet at up to 0.5 m/s freeze together. Faster ones chip, and half of the chips pile up as rim. A fresh plate has 6 m2 and floats 70 kg. Two hard knocks make it round, with 5 m2 and 160 kg. What counts is the speed at which plates meet, and they slow as they glide. So knock from close by, since even a hard nudge from far off can end in a freeze.
-- **Stay supple.** A bond adds 1 to its raft's stiffness, 2 after a minute and 3 after two. A swell comes every two minutes, and the longer its waves, the less stiffness it allows. A raft that's too stiff strains across its middle (`!!` on the map) and cracks there, unless you cut bonds that it can spare.
+- **Stay supple.** A bond adds 1 to its raft's stiffness, 2 after a minute and 3 after two. A swell comes every two minutes, and the longer its waves, the less stiffness it allows. A raft that's too stiff strains across its middle (`!!` on the map) and cracks there. To save it, cut bonds that it can spare. Strain builds bond by bond, so a raft whose middle moves, as when you melt a plate, may outlast a swell even though it stays too stiff.
 - **Host seals.** They run from a fur seal (8 m2, 100 kg, 10 points) to an elephant seal (35 m2, 1100 kg, 150 points). One that rests for two minutes scores for the owners of its raft, as it is when the rest ends, even those who are away.
 - **Earn your share.** You get the seal's points times your plates, divided by the raft's plates and rounded down. Leftover points go one each to the largest remainders, and among equal ones to whoever has the lowest-numbered plate in the raft. So two plates out of three earn 13 of a Ross seal's 20 points.
 - **Win the season.** Points last the season, even if you leave. `map` and `who` show how long it has left, and everyone is warned when that falls to 120 s and to 10 s. After its last second the bay thaws: every plate melts, every seal leaves without scoring, and those with the most points win. The next season starts at once, with every score at 0.
@@ -45,7 +45,7 @@ In a few seconds the plates freeze into a raft that a fur seal will take. An emp
 - **Winners.** If anyone scored, the season's recorded winners are exactly those with the most points. A result never changes, and is dropped only once there are ten newer ones. That points from the season's last second count is only tested.
 - **The thaw.** It comes just when the season's seconds run out. Then all the ice is slush, and the next season starts with its whole length and no plate, bond, seal or point. That the swell starts over, and that no wait to freeze carries over, are only tested.
 - **Collisions.** Rafts that run into each other at up to 0.5 m/s aren't chipped, and they freeze together unless the two plates that touch are waiting to freeze. Any faster, they don't freeze, and just those two plates lose some edge, if they have any. No plate of one raft can then freeze to the other until a wait is over. Drifting, even into the shore, chips nothing. Which plates touch and how fast is only tested. So is that a crack or a cut also starts a wait, and nothing else does.
-- **The swell.** Only a move, the thaw or a running swell breaks a bond. The swell breaks one only if it was strained already and its raft is too stiff. That the swell does crack such rafts is only tested.
+- **The swell.** Only a move, the thaw or a running swell breaks a bond. The swell breaks one only if it was strained already and its raft is too stiff. That the swell does crack such a raft, if its middle stays put, is only tested.
 - **Moves.** No plate ever changes hands, and only `melt` or the thaw removes one. A nudge changes only the plates of one raft, and no other move changes a plate that stays. A move breaks no bond but the one that it cuts, or those of the plates that it melts. You're never refused `melt PLATE` for your own. That `start`, `nudge` and `cut` work whenever they should is only tested.
 - **Your plates.** While you're in the bay, nobody else can join by your name, melt your plate, nudge a raft by it, or cut a bond between two of yours. But others can push your raft by a plate in it that's theirs or an absent player's, and a dropped connection counts as leaving. That each connection plays and leaves under its own name is only tested.
 - **Melting a raft.** `melt raft` works just when the plate exists, and every plate of its raft is yours or an absent player's. Then the whole raft is gone, and every other plate and bond is just as it was. Otherwise it's refused, and nothing changes. The reply is given exactly the melted plates, lowest first, but writing them out is only tested.

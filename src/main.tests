@@ -366,6 +366,23 @@ test "both owners hear every crack of a raft that breaks in three, and a watcher
   })
 }
 
+test "a stiff raft outlasts a swell if melting a plate moves its middle" with scenarios {
+  with_seed_8(() => {
+    spots = ["14 15", "18 15", "22 7", "22 11", "22 15", "26 7", "26 11"]
+    var seen = send("ann", "ann\n" + starts(spots) + nudges([1, 3, 4, 5, 6, 7], "to 2"))
+    wait(99s)
+    for second in 100..=120 {
+      reply = send("ann", if second == 108 { "melt 1\nmap\n" } else { "map\n" })
+      expect reply.contains(if second < 120 { "(too stiff!)" } else { "The swell has passed." })
+      seen += reply
+      wait(900ms)  // Sending took the rest of the second.
+    }
+
+    expect ["4-7", "3-6"].all(bond => seen.contains("Bond {bond} is strained to 84%."))
+    expect not seen.contains("Crack!")
+  })
+}
+
 test "a hard nudge makes a knock" with scenarios {
   with_server(() => {
     join("ann")
