@@ -1,8 +1,5 @@
 # Notes
 
-## Open questions
-- What should `melt raft` do when the raft also has a plate of another player who is in the bay? The ticket lets any plate that I may handle name the raft, but melting it all would break rule 7. For now it's refused, and nothing melts, so a player has to cut their plates free first. It could instead melt just the plates that they may handle.
-
 ## Rules that must always hold
 1. No ice is ever lost or made. What a knock chips off becomes rim or slush.
 2. A raft is exactly a group of plates joined by unbroken bonds.

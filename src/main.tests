@@ -236,6 +236,16 @@ test "a raft can't be melted by another's plate, or by one that isn't there" wit
   })
 }
 
+test "a raft with a plate of another player who is in the bay stays whole" with scenarios {
+  with_seed_8(() => {
+    _ = send("ann", "ann\nstart 14 11\nstart 19 11\nnudge 1 to 2\n")
+    _ = send("bo", "bo\nstart 24 11\nnudge 3 to 2\n")
+    wait(24s)
+    expect send("ann", "melt raft 1\n").ends_with("\n? Plate 3 belongs to bo.\n")
+    expect send("ann", "map\n").contains(", plates 1 2 3\n")
+  })
+}
+
 test "of those who melt an abandoned raft at once, one melts it all" with scenarios {
   with_server(() => {
     for name in ["ann", "p0", "p1", "p2"] { join(name) }
