@@ -6,28 +6,24 @@
 3. A seal boards only a raft with enough room and flotation for it, beside the seals already there, and no raft is ever left overloaded.
 4. A gentle contact freezes and a hard knock chips, never the other way round.
 5. The swell cracks only rafts that are too stiff, and never a bond that wasn't first shown as strained.
-6. The map shows every raft, every strained bond and every seal.
+6. The map shows every raft, every strained bond and every seal, and the labels that I can read in its picture are exactly the plates in the bay, once each.
 7. While I'm in the bay, nobody else can melt my plates. The thaw is nobody's move.
 8. A rested seal's shares add up to exactly its points, and go only to its raft's owners. More plates in that raft never earn less, and nothing else changes a score before the thaw.
 9. A season's winners are exactly those with the most points, if anyone scored, and a result never changes afterward.
 10. The thaw comes only when the season's time is up. It loses no ice, and no plate, bond, seal or point reaches the next season.
-11. `melt raft` changes no plate or bond outside the raft that I named.
-12. Its reply names exactly the plates that melted, and if it's refused, nothing has changed.
-13. A connection that has taken nothing of what I was sent for a minute doesn't keep my name from me, and I'm never dropped just for watching.
-14. While I'm in the bay, I hear exactly once of each bond that the swell breaks in a raft that I had a plate in, and of no others.
-15. The labels that I can read in the picture are exactly the plates in the bay, once each.
+11. `melt raft` changes no plate or bond outside the raft that I named, and its reply names exactly the plates that melted. If it's refused, nothing has changed.
+12. A dead connection doesn't keep my name from me. Once my machine has taken none of what's waiting for it for a minute, however little that is, the server hangs up within another 15 s, with no goodbye. I'm never dropped just for watching, or pushed out by a newcomer.
+13. While I'm in the bay, I hear exactly once of each freeze, knock, groan and crack in a raft that I had a plate in, and of no others. The rafts count as they were after that second's freezing and before its cracks.
 
 ## Other rules
 - The bay is 36 m by 22 m, and has ice for 40 fresh plates. A player may have 12 plates.
 - A new plate needs a meter of open water from other plates, and takes the lowest free number.
-- The bay runs in real time, even when it's empty. The current is a slow clockwise gyre.
+- The bay runs in real time, even when it's empty. A season is counted in the bay's seconds, so it runs long if the server falls behind.
+- The current is a slow clockwise gyre.
 - A raft moves as one piece and doesn't turn. The shore stops it without harm.
 - Nudges don't add up, and a larger raft moves more slowly.
-- A player can nudge any raft by a plate of their own, and cut any bond of such a plate.
-- Anyone may nudge, cut or melt the plates of a player who has left.
-- `melt raft` lists the melted plates lowest first. Its refusal names the plate that was typed, if the player may not handle that one, and otherwise the raft's lowest plate that they may not.
-- Melting is no crack. Its only news is of the seals that slide off, once each.
-- A season is counted in the bay's seconds, so it runs long if the server falls behind.
+- A player can nudge any raft by a plate of their own, and cut any bond of such a plate. Anyone may nudge, cut or melt the plates of a player who has left.
+- A refusal of `melt raft` names the plate that was typed, if the player may not handle that one, and otherwise the raft's lowest plate that they may not.
 - A rest ends after that second's freezing and cracking, so the seal's points go to the raft that its plate is in by then.
 - A large score has a comma, as in `1,200 points`, both in `who` and in a result.
 - Where players are listed by name, digits come before letters, and p10 comes before p2.
@@ -37,7 +33,6 @@
 - A seal takes the raft with the least spare room that will do, and swims away after four minutes without one. No seal arrives while one of its kind is looking.
 - If a raft can't carry its seals any more, those that came to the bay first keep their places. The others slide off, and their rests start over. So does a seal whose own plate is melted.
 - On the map, a plate's label or a `!!` that would overlap another moves to the nearest free place. So does a label that would touch another label on its row. A `!!` may touch either, and a `+` may be covered.
-- News of bonds and knocks goes to those with plates in the rafts concerned, as those were after that second's freezing and before its cracks. News of seals and the swell goes to everyone.
+- News of seals and the swell goes to everyone. The only news of melting is of the seals that slide off, once each.
 - Names are 1 to 16 letters or digits, and case doesn't matter in them or in commands.
 - The server holds 200 connections. It hangs up on a bad name, a minute's silence before a whole name, ten minutes' silence partway through a command, a line over 256 bytes, or 64 KB of news that it couldn't send.
-- Once a client's machine has taken none of what's waiting for it for a minute, however little that is, the server hangs up within another 15 s, with no goodbye. A newcomer never pushes out a connected player.
