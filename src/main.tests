@@ -556,3 +556,78 @@ test "moves that race the thaw fall wholly in one season or the other" with scen
     expect seen.contains("Slush: {28_000 - 700 * seen.count("points, plates")} kg.")
   })
 }
+
+test "a name is lowered, and who lists digits before letters" with scenarios {
+  with_seed_8(() => {
+    expect send("first", "ABCDEFGHIJKLMNOP\n")
+      .ends_with("\nWelcome, abcdefghijklmnop. Type help to learn the game.\n")
+    for name in ["p2", "p10", "9z"] { join(name) }
+    expect send("first", "who\n").lines() == [
+      "Season 1 ends in 1199 s.",
+      "9z: 0 points, no plates",
+      "abcdefghijklmnop: 0 points, no plates",
+      "p10: 0 points, no plates",
+      "p2: 0 points, no plates",
+    ]
+  })
+}
+
+test "anyone can cut and nudge the plates of a player who has quit" with scenarios {
+  with_seed_8(() => {
+    _ = send("ann", "ann\nstart 14 11\nstart 19 11\nnudge 1 to 2\n")
+    wait(14s)
+    _ = send("ann", "quit\n")
+    wait(1s)
+    join("bo")
+    expect send("bo", "cut 2 1\n") == "You cut the bond. It can't freeze again for 60 s.\n"
+    expect send("bo", "nudge 2 e firm\n") == "You give plate 2 a firm nudge.\n"
+    expect send("bo", "who\n").contains("\nann (away): 0 points, plates 1 2\n")
+  })
+}
+
+test "a nudge or a cut that's wrong in two ways gets the first refusal" with scenarios {
+  with_seed_8(() => {
+    _ = send("ann", "ann\n" + starts(["14 11", "19 11"]))
+    join("bo")
+    expect send("bo", "nudge 1 to 9\n") == "? Plate 1 belongs to ann.\n"
+    expect send("bo", "nudge 8 to 9\n") == "? There is no plate 8.\n"
+    expect send("bo", "cut 1 2\n") == "? No bond joins those plates.\n"
+    expect send("bo", "cut 1 9\n") == "? No bond joins those plates.\n"
+    expect send("ann", "nudge 1 to 9 1\n") == "? There is no plate 9.\n"
+    expect send("ann", "nudge 1 to 1 9\n") == "? A raft can't be nudged toward itself.\n"
+  })
+}
+
+test "a thirteenth plate is refused wherever it's started, until one has melted" with scenarios {
+  with_seed_8(() => {
+    twelve = List.filled_by(12, i => "start {3 + i % 6 * 5} {3 + i / 6 * 5}\n").join("")
+    _ = send("ann", "ann\n" + twelve)
+    expect send("ann", "start 0 0\n") == "? You have 12 plates already. Melt one first.\n"
+
+    _ = send("ann", "melt 5\n")
+    expect send("ann", "start 0 0\n") == "? That's too near the shore.\n"
+    expect send("ann", "start 18 18\n") == "Slush gathers into plate 5.\n"
+    expect send("ann", "who\n").contains("\nann: 0 points, plates 1 2 3 4 5 6 7 8 9 10 11 12\n")
+  })
+}
+
+test "a nudge stops a plate that's at its goal already" with scenarios {
+  with_seed_8(() => {
+    moves = starts(["18 11", "14 11", "22 11"]) + "nudge 1 n hard\nnudge 1 to 2 3 hard\n"
+    expect send("ann", "ann\n" + moves).ends_with("You give plate 1 a hard nudge.\n".repeat(2))
+    wait(10s)
+    expect send("ann", "look 1\n").starts_with("Plate 1 is ann's, at 18 11.\n")
+  })
+}
+
+test "a line may have 256 bytes, and one more ends the connection and frees the name"
+    with scenarios {
+  with_seed_8(() => {
+    join("ann")
+    expect send("ann", "seasons".pad_end(256) + "\n") == "No season has been won yet.\n"
+
+    reply = write_bytes("ann", "seasons".pad_end(257) + "\n", 1s)
+    expect reply.bytes().utf8_lossy() == "? That line is too long. Goodbye.\n" and reply.is_closed()
+    expect send("ann again", "ann\n").ends_with("\nWelcome, ann. Type help to learn the game.\n")
+  })
+}
