@@ -6,6 +6,13 @@ import ./bonds { Pair }
 import ./ice { Ice }
 import ./sea { Vector }
 
+// Lone plates of ann's.
+pub fn plates_at(spots: [(Int, Int)]) -> Ice {
+  var ice = Ice()
+  for (x, y) in spots { _ = ice.start("ann", vec2(F64(x), F64(y))) }
+  ice
+}
+
 // One raft of ann's, numbered along its rows, with each plate bonded to its neighbors.
 pub fn grid(columns: Int, rows: Int = 1) -> Ice {
   var ice = Ice()

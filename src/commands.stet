@@ -1,5 +1,6 @@
 // What players can type.
 import vectors { vec2 }
+import ./aims { Aim, Direction }
 import ./plates { Number }
 import ./sea { Vector }
 
@@ -14,20 +15,6 @@ pub type Move =
   | cut(Number, Number)
   | melt(Number)
   | melt_raft(Number)
-
-// To aim at one plate, give it twice.
-pub type Aim = compass(Direction) | between(Number, Number)
-
-pub table Direction | east: F64 | south: F64 {
-  n                 | 0.0       | -1.0
-  ne                | 1.0       | -1.0
-  e                 | 1.0       | 0.0
-  se                | 1.0       | 1.0
-  s                 | 0.0       | 1.0
-  sw                | -1.0      | 1.0
-  w                 | -1.0      | 0.0
-  nw                | -1.0      | -1.0
-}
 
 // The speed is a lone plate's, in meters a second.
 pub table Strength | speed: F64 {

@@ -1,19 +1,19 @@
 // The state that all connections share: the bay, who is in it, and what each of them may do.
 import shared_state { SharedState, Tx, Visitor }
-import vectors { vec2 }
+import ./audience
 import ./bay { Bay, cracks_fairly, wet_after_cut }
 import ./bonds { Bond, Pair }
 import ./chart
-import ./commands { Aim, Move }
+import ./commands { Move }
 import ./events { Event }
 import ./ice { Ice, has_same_plates, is_untouched, keeps_bonds, removes_plates }
 import ./plates { Number }
 import ./players { Outbox, Players }
 import ./rafts
 import ./refusals { Refusal }
-import ./sea { Vector }
 import ./seasons { Season }
 import ./shares
+import ./standings
 
 const max_plates_each = 12
 
@@ -188,46 +188,15 @@ fn Game.handle_events(edit self, edit tx: Tx, happened: [Event]) {
     if event is :rested(kind, number) { @season.award(shares.of_rest(kind, number, @bay.ice)) }
 
     message = event.message(@bay.ice)
-    for player in @audience(event, happened) { @players.tell(edit tx, player, message) }
+    for player in audience.of(event, happened, @bay.ice, @players) {
+      @players.tell(edit tx, player, message)
+    }
   }
-}
-
-// The rafts are taken as they were before the cracks that have just happened, since a piece that
-// broke off may be far from the event.
-fn Game.audience(self, event: Event, happened: [Event]) -> List<Text> {
-  proved require happened.has(event), events.are_traceable(happened, @bay.ice)
-
-  place = event.place() else return @players.names()
-  cracked = happened.filter_map(each => if each is :cracked(pair) { Bond { pair } } else { none })
-  joining = @bay.ice.bonds + cracked
-  prove every bond in joining { @bay.ice.has_plates(bond.pair) }
-  concerned = bonds.group_around(place.low, joining) + bonds.group_around(place.high, joining)
-  Set.of(concerned.map(number => @bay.ice.plates[number].owner)).keys()
 }
 
 pub fn Game.map(self) -> Text { "{chart.map(@bay)}\n{@season.describe()}" }
 
-// Lists those who are in the bay or have points or plates, best first.
-pub fn Game.standings(self) -> Text {
-  owners = @bay.ice.plates.map((_, plate) => plate.owner)
-  listed = Set.of(@players.names() + @season.scorers() + owners)
-  ranked = listed.keys().sorted().sorted_by(player => -@season.score(player))
-  lines = ranked.map(player => {
-    points = @season.score(player).with_noun("point", "points")
-    away = if @players.has(player) { "" } else { " (away)" }
-    "{player}{away}: {points}, {describe_plates(@plates_of(player))}"
-  })
-
-  ([@season.describe()] + lines).join("\n")
-}
-
-fn Game.plates_of(self, player: Str) -> List<Number> {
-  @bay.ice.plates.filter((_, plate) => plate.owner == player).keys().sorted()
-}
-
-fn describe_plates(numbers: [Number]) -> Text {
-  if numbers.is_empty() { "no plates" } else { "plates {numbers.map(each => "{each}").join(" ")}" }
-}
+pub fn Game.standings(self) -> Text { standings.describe(@season, @players, @bay.ice) }
 
 // Makes a player's move, and returns what to tell them.
 pub fn Game.play(edit self, edit tx: Tx, player: Str, move: Move) -> Text {
@@ -266,7 +235,7 @@ fn Game.apply(edit self, player: Str, move: Move) -> Text {
 
   match move {
     :start(position) => {
-      if @plates_of(player).size >= max_plates_each {
+      if @bay.ice.plates_of(player).size >= max_plates_each {
         fail Refusal.too_many_plates(max_plates_each)
       }
 
@@ -274,7 +243,7 @@ fn Game.apply(edit self, player: Str, move: Move) -> Text {
     }
     :nudge(number, aim, strength) => {
       if @refusal_to_handle(player, number) is some(refusal) { fail refusal }
-      @bay.nudge(number, heading(@bay.ice, number, aim), strength.speed)
+      @bay.nudge(number, aim.heading(@bay.ice, number), strength.speed)
       "You give plate {number} a {strength.name} nudge."
     }
     :cut(one, other) => {
@@ -347,20 +316,4 @@ fn Game.refusal_to_handle(self, player: Str, number: Number) -> Refusal? {
   plate = @bay.ice.plates.get(number) else return :no_such_plate(number)
   if plate.owner != player and @players.has(plate.owner) { return :not_yours(number, plate.owner) }
   none
-}
-
-fn heading(ice: Ice, number: Number, aim: Aim) -> Vector {
-  match aim {
-    :compass(direction) => vec2(direction.east, direction.south).normalize_or_zero()
-    :between(one, other) => {
-      for target in [one, other] {
-        if not ice.plates.has(target) { fail Refusal.no_such_plate(target) }
-        if rafts.around(ice, number).has(target) { fail Refusal.same_raft }
-      }
-
-      // A plate that's already at the goal has no heading, so the nudge stops it there.
-      goal = ice.plates[one].position.mix(ice.plates[other].position, 0.5)
-      (goal - ice.plates[number].position).normalize_or_zero()
-    }
-  }
 }

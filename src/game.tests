@@ -1,7 +1,9 @@
 import random
+import vectors { vec2 }
 import ./building
-import ./commands { Direction, Strength }
+import ./commands { Strength }
 import ./motion
+import ./sea
 
 // Ann and Bo are in the bay, and own these plates by turns.
 fn game_with(spots: [(Int, Int)]) -> Game {
@@ -50,7 +52,7 @@ fn Game.run_checking_news(edit self) {
   @run_one_second(edit tx)
 
   for player in @players.names() {
-    theirs = @plates_of(player).flat_map(number => rafts.around(uncracked, number).plates)
+    theirs = @bay.ice.plates_of(player).flat_map(number => rafts.around(uncracked, number).plates)
     heard = @take_news(player).text.lines().map(line => "{line}")
     broken = uncracked.bonds
       .map(bond => bond.pair)
@@ -94,20 +96,6 @@ test "a bond that freezes or groans as its raft cracks is news to all the pieces
   game.handle_events(edit tx, [event, :cracked(Pair(1, 2))])
   expect game.take_news("ann").text
     == "* {event.message(ice)}\n* Crack! The swell breaks bond 1-2.\n"
-}
-
-test "the compass runs clockwise from the top of the map" {
-  (turns, name) =
-    each((0, "n"), (1, "ne"), (2, "e"), (3, "se"), (4, "s"), (5, "sw"), (6, "w"), (7, "nw"))
-  direction = Direction.from_name(name) else panic("that's a compass point")
-  angle = F64(45 * turns).to_radians()
-  expect sea.distance(heading(Ice(), 1, :compass(direction)), vec2(angle.sin(), -angle.cos()))
-    < 1e-9
-}
-
-test "a nudge to two plates aims between them" {
-  game = game_with([(10, 15), (7, 5), (13, 5)])
-  expect heading(game.bay.ice, 1, :between(2, 3)) == vec2(0.0, -1.0)
 }
 
 test "a lone plate sets off at the speed of its nudge" {

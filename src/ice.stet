@@ -91,6 +91,11 @@ pub spec fn is_untouched(before: Ice, after: Ice, number: Number) -> Bool {
 
 pub fn Ice.new() -> Ice { Ice {} }
 
+// Returns the numbers of a player's plates, lowest first.
+pub fn Ice.plates_of(self, player: Str) -> List<Number> {
+  @plates.filter((_, plate) => plate.owner == player).keys().sorted()
+}
+
 // Gathers slush into a new plate, which takes the lowest free number.
 pub fn Ice.start(edit self, owner: Str, position: Vector) -> Number {
   claim if fails {

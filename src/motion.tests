@@ -1,14 +1,8 @@
 import random
-import ./building
+import ./building { plates_at }
 
 const east: Vector = vec2(1.0, 0.0)
 const north: Vector = vec2(0.0, -1.0)
-
-fn plates_at(spots: [(Int, Int)]) -> Ice {
-  var ice = Ice()
-  for (x, y) in spots { _ = ice.start("ann", vec2(F64(x), F64(y))) }
-  ice
-}
 
 fn run(edit ice: Ice, seconds: Int) -> List<Event> {
   var happened = List<Event>()
