@@ -14,48 +14,51 @@ fn output_of(socket: net.Conn) -> Output {
   Output { written: Net.bytes_written(socket), waiting: Net.unacked_bytes(socket) }
 }
 
-// This is only right between writes, since the rest of a blocked one is written but not waiting.
-fn Output.taken(self) -> Int { @written - @waiting }
+pub type WatchState { last: Output = Output {}, seconds_stuck: Int = 0 }
 
-pub type Watch { last: Output = Output {}, seconds_stuck: Int = 0 }
+// Each connection has its own watch, which `send` and `wait_for_stall` share.
+pub shared port Watch = WatchState { observe_between_writes, observe_after_second, has_stalled }
 
-// Each connection has its own.
-pub shared port Progress = Watch { observe, count_second, has_stalled }
+pub fn WatchState.new() -> WatchState { WatchState {} }
 
-pub fn Watch.new() -> Watch { Watch {} }
+// Between writes, the client has taken all that's written and isn't waiting.
+fn WatchState.observe_between_writes(edit self, now: Output) {
+  @record(now, has_taken_some: now.written - now.waiting > @last.written - @last.waiting)
+}
 
-fn Watch.observe(edit self, now: Output, is_between_writes: Bool) {
-  has_taken_some = if is_between_writes {
-    now.taken() > @last.taken()
-  } else {
-    now.waiting < @last.waiting
-  }
+// A second may end while a write is blocked. The rest of that write counts as written but not as
+// waiting, so it would pass for taken. So here only a fall in what's waiting shows progress.
+fn WatchState.observe_after_second(edit self, now: Output) {
+  @seconds_stuck += 1
+  @record(now, has_taken_some: now.waiting < @last.waiting)
+}
 
+fn WatchState.record(edit self, now: Output, has_taken_some: Bool) {
   if has_taken_some or now.waiting == 0 { @seconds_stuck = 0 }
   @last = now
 }
 
-fn Watch.count_second(edit self) { @seconds_stuck += 1 }
-
 // The first second that's counted may be only part of one.
-fn Watch.has_stalled(self) -> Bool { @seconds_stuck > patience }
+fn WatchState.has_stalled(self) -> Bool { @seconds_stuck > patience }
 
 // Returns once the client has taken none of what's waiting for it for a minute, or when canceled.
 pub fn wait_for_stall(socket: net.Conn) {
-  while not Progress.has_stalled() and tasks.sleep(1s) is :woke {
-    Progress.count_second()
-    Progress.observe(output_of(socket), is_between_writes: false)
+  while not Watch.has_stalled() and tasks.sleep(1s) is :woke {
+    Watch.observe_after_second(output_of(socket))
   }
 }
 
-// Sends text, and looks at the output on both sides of the write, which could hide what's taken.
+// A write adds to what's waiting, which could hide what the client took in the same second. So the
+// watch looks both before and after it.
 pub fn send(edit connection: Connection, text: Str) {
   if text.is_empty() { return }
 
-  Progress.observe(output_of(connection.socket), is_between_writes: true)
+  Watch.observe_between_writes(output_of(connection.socket))
   connection.send(text)
 
-  // Otherwise the next read would do the write, unseen.
-  if not connection.buffered().has('\n') { connection.flush() }
-  Progress.observe(output_of(connection.socket), is_between_writes: true)
+  // The listener holds the text back if any more input has arrived. If that's a whole line, the
+  // text can go out with its reply. If not, the next read would write it, unseen by the watch.
+  is_another_reply_due = connection.buffered().has('\n')
+  if not is_another_reply_due { connection.flush() }
+  Watch.observe_between_writes(output_of(connection.socket))
 }

@@ -1,11 +1,10 @@
 // When a client stalls, if it's sent this much and takes this much in each second of an hour.
 fn second_of_stall(sent: Int, taken: Int) -> Int? {
-  var watch = Watch {}, output = Output {}
+  var watch = WatchState(), output = Output {}
   for second in 1..=3600 {
     output = Output { written: output.written + sent, waiting: output.waiting + sent - taken }
-    watch.observe(output, is_between_writes: true)
-    watch.count_second()
-    watch.observe(output, is_between_writes: false)
+    watch.observe_between_writes(output)
+    watch.observe_after_second(output)
     if watch.has_stalled() { return second }
   }
 

@@ -1,4 +1,7 @@
 // Handles one connection: it asks for a name, and then answers each line and passes on the news.
+//
+// Send everything by `stalls.send`. A plain `connection.send` would bypass the watch for stalls,
+// which could then misjudge what the client has taken. Only `send_goodbye` runs after the watch.
 import net
 import shared_state
 import tasks
@@ -7,7 +10,7 @@ import ./chart
 import ./commands { Command }
 import ./game { Shared }
 import ./players
-import ./stalls { Progress }
+import ./stalls { Watch }
 
 const max_line_size = 256
 const max_players = 200
@@ -26,13 +29,13 @@ fn leave(name: Str) { shared_state.change(Shared, (game, _) => game.leave(name))
 
 pub fn handle_connection(edit connection: listener.Connection) {
   socket = connection.socket
-  with Progress = stalls.Watch() {
+  with Watch = stalls.WatchState() {
     tasks.cancel_when(
       () => converse(edit connection),
       () => stalls.wait_for_stall(socket),
     ) catch why {
       // The listener mistakes a canceled read for a shutdown, which would get a goodbye.
-      fail if Progress.has_stalled() { listener.EndReason.aborted } else { why }
+      fail if Watch.has_stalled() { listener.EndReason.aborted } else { why }
     }
   }
 }
