@@ -58,8 +58,8 @@ fn listing(bay: Bay, afloat: [Raft], joined: [Raft]) -> List<Text> {
 
   prove every seal in bay.seals { seal.plate is none or lines.has(describe_seal(seal)) }
 
-  lone = afloat.filter(raft => raft.plates.size == 1).map(raft => "{raft.plates[0]}")
-  if not lone.is_empty() { lines.push("Lone plates: {lone.join(" ")}") }
+  lone = afloat.filter(raft => raft.plates.size == 1).map(raft => raft.plates[0])
+  if not lone.is_empty() { lines.push("Lone plates: {plates.list_numbers(lone)}") }
   lines + bay.seals.filter(seal => seal.plate is none).map(seal => describe_seal(seal))
 }
 
@@ -156,7 +156,7 @@ fn summary(bay: Bay, raft: Raft) -> Text {
   load = "{seals.weight_on(bay.seals, raft)}/{raft.flotation} kg"
   stiffness = raft.stiffness(bay.ice)
   warning = if stiffness > bay.swell.stiffness_limit() { " (too stiff!)" } else { "" }
-  numbers = raft.plates.sorted().map(number => "{number}").join(" ")
+  numbers = plates.list_numbers(raft.plates.sorted())
   "{room}, {load}, stiffness {stiffness}{warning}, plates {numbers}"
 }
 

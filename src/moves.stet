@@ -173,5 +173,5 @@ fn Game.melt(edit self, player: Str, numbers: [Number]) -> Text {
 
 fn describe_melting(numbers: [Number]) -> Text {
   if numbers is [only] { return "Plate {only} melts into slush." }
-  "Plates {numbers.map(each => "{each}").join(" ")} melt into slush."
+  "Plates {plates.list_numbers(numbers)} melt into slush."
 }

@@ -14,6 +14,9 @@ pub const fresh_mass = core_mass + fresh_edge
 pub type Number = Int where 1 <= it <= max_number
 pub type EdgeMass = Int where 0 <= it <= fresh_edge
 
+// Several plates' numbers as players see them, such as "1 2 10".
+pub fn list_numbers(numbers: [Number]) -> Text { numbers.map(number => "{number}").join(" ") }
+
 pub data Plate {
   owner: Text,
   position: Vector,

@@ -19,5 +19,5 @@ pub fn describe(season: Season, present: Players, ice: Ice) -> Text {
 }
 
 fn describe_plates(numbers: [Number]) -> Text {
-  if numbers.is_empty() { "no plates" } else { "plates {numbers.map(each => "{each}").join(" ")}" }
+  if numbers.is_empty() { "no plates" } else { "plates {plates.list_numbers(numbers)}" }
 }
