@@ -76,10 +76,13 @@ fn letter(index: Int) -> Str { "ABCDEFGHIJKLMNOPQRSTUVWXYZ"[index..index + 1] }
 // Labels and strained bonds are pinned, so that nothing can hide them.
 fn picture(bay: Bay, joined: [Raft]) -> Canvas {
   claim every number, _ in bay.ice.plates {
-    if label(bay, joined, number) returns text { result.times_pinned(text) >= 1 }
+    if label(bay, joined, number) returns text { result.times_pinned(:label, text) >= 1 }
   }
 
-  claim result.times_pinned("!!") >= bay.ice.bonds.count(bond => bond.is_strained())
+  claim result.times_pinned(:strain, "!!") >= bay.ice.bonds.count(bond => bond.is_strained())
+
+  // The canvas keeps labels from touching, and every mark but a `!!` counts as one.
+  claim every mark in result.pinned { mark.kind is :label or mark.text == "!!" }
 
   var drawn = Canvas()
   draw_water(edit drawn, bay)
@@ -94,11 +97,15 @@ fn picture(bay: Bay, joined: [Raft]) -> Canvas {
     if not bond.is_strained() { drawn.write(joint(bay, bond.pair), "+") }
   }
 
-  for number, plate in bay.ice.plates { drawn.pin(plate.position, label(bay, joined, number)) }
-  for at, bond in bay.ice.bonds {
-    invariant drawn.times_pinned("!!") >= bay.ice.bonds[..at].count(each => each.is_strained())
+  for number, plate in bay.ice.plates {
+    drawn.pin(plate.position, :label, label(bay, joined, number))
+  }
 
-    if bond.is_strained() { drawn.pin(joint(bay, bond.pair), "!!") }
+  for at, bond in bay.ice.bonds {
+    invariant drawn.times_pinned(:strain, "!!")
+      >= bay.ice.bonds[..at].count(each => each.is_strained())
+
+    if bond.is_strained() { drawn.pin(joint(bay, bond.pair), :strain, "!!") }
   }
 
   drawn
