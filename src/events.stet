@@ -12,6 +12,7 @@ pub type Event =
   | strained(Pair)
   | cracked(Pair)
   | swell_near(Swell)
+  | swell_began(Swell)
   | swell_over
   | arrived(Kind)
   | boarded(Kind, Number)
@@ -23,7 +24,7 @@ pub type Event =
 pub fn Event.place(self) -> Pair? {
   match self {
     :froze(pair) | :knocked(pair, _) | :strained(pair) | :cracked(pair) => pair
-    :swell_near(_) | :swell_over => none
+    :swell_near(_) | :swell_began(_) | :swell_over => none
     :arrived(_) | :boarded(_, _) | :slid_off(_, _) | :rested(_, _) | :gave_up(_) => none
   }
 }
@@ -68,7 +69,7 @@ pub fn Event.message(self, ice: Ice) -> Text {
     :knocked(pair, chips) => "Plates {pair.low} and {pair.high} knock: {describe_chips(chips)}."
     :strained(pair) => "Bond {pair.label()} groans. Its raft is too stiff for this swell."
     :cracked(pair) => "Crack! The swell breaks bond {pair.label()}."
-    :swell_near(swell) => swell.forecast()
+    :swell_near(swell) | :swell_began(swell) => swell.forecast()
     :swell_over => "The swell has passed."
     :arrived(kind) => "{kind.title} swims in. It needs {kind.room} m2 and weighs {kind.weight} kg."
     :boarded(kind, number) => "{kind.title} hauls out on plate {number}."

@@ -95,7 +95,7 @@ spec fn scores_fairly(before: Game, after: Season) -> Bool {
   }
 }
 
-// Only claims use this.
+// The bay as the next second will leave it, with its events. Only claims and tests use this.
 fn one_second_later(now: Bay) -> Bay {
   claim never panics
   claim terminates

@@ -8,9 +8,6 @@ const fastest_current = 0.1  // meters a second
 
 pub type Vector = Vec2<F64>
 
-// The seconds until something that hasn't happened yet.
-pub type Countdown = Int where it >= 1
-
 pub fn distance(from: Vector, to: Vector) -> F64 { (to - from).length() }
 
 // The current is one slow clockwise gyre. It runs along the shore, and is still in the middle.

@@ -1,9 +1,9 @@
 // Seals swim in, choose rafts that can carry them, rest and leave.
 import random { Rng }
+import ./countdown { Countdown }
 import ./events { Event }
 import ./plates { Number }
 import ./rafts { Raft, are_apart }
-import ./sea { Countdown }
 
 // These are in seconds. A rest is as long as the swell's whole cycle, so every rest meets a swell.
 const rest_time = 120

@@ -1,5 +1,5 @@
 // The season that's being played: its clock, its scores, and the record of those before it.
-import ./sea { Countdown }
+import ./countdown { Countdown }
 import ./shares { Share }
 
 // These are in seconds.

@@ -3,10 +3,11 @@
 import random { Rng }
 import vectors { vec2 }
 import ./bonds { Bond, breaking_strain }
+import ./countdown { Countdown }
 import ./events { Event }
 import ./ice { Ice, has_same_plates }
 import ./rafts { Raft }
-import ./sea { Countdown, Vector }
+import ./sea { Vector }
 
 // These are in seconds.
 const calm_time = 100
@@ -52,7 +53,7 @@ pub fn Swell.run_one_second(edit self, edit rng: Rng) -> Event? {
   }
 
   self = Swell { ..self, is_running: true, seconds_left: running_time }
-  :swell_near(self)
+  :swell_began(self)
 }
 
 // A bond breaks only in a running swell, if it was already strained and its raft is too stiff.
@@ -91,7 +92,9 @@ pub fn Swell.flex(self, edit ice: Ice) -> List<Event> {
   happened
 }
 
-// Even a raft that's only just too stiff cracks before a whole swell has passed.
+// A bond that stays across the middle of a raft that's even slightly too stiff breaks before a
+// whole swell has passed. If the middle moves, that bond eases and others begin to strain, so the
+// raft may outlast the swell.
 fn Swell.strain_added(self, ice: Ice, bond: Bond) -> Int {
   proved require ice.has_plates(bond.pair)
 
