@@ -1,6 +1,6 @@
 import random
 import ./bonds { Bond, Pair }
-import ./building { grid, hard_grid }
+import ./building { early_seal_seed, grid, hard_grid }
 import ./ice { Ice }
 import ./reading
 
@@ -90,7 +90,7 @@ test "every raft, strained bond and seal is on the map, all through a swell" {
 test "no mark hides another in crowded play" {
   set_time_limit(120s)
   seed = u64(each(0..12))
-  var bay = building.full_bay(seed), rng = random.new(seed), strains = 0, rests = 0
+  var bay = Bay(seed, building.forty_plates()), rng = random.new(seed), strains = 0, rests = 0
   spot = vec2(36.0 * rng.float(), 22.0 * rng.float())
   for _ in 0..360 {
     building.herd(edit bay, edit rng, spot)
@@ -134,8 +134,7 @@ test "a strained bond is drawn whole beside a long label, at any slant" {
   ice.shift([11, 12], vec2(F64(each(0..5)) / 10.0, 0.5))
   ice.replace_bond(Bond { pair: Pair(11, 12), strain: 90 })
 
-  // With this seed, a fur seal boards in the first second.
-  var bay = Bay(40, ice)
+  var bay = Bay(early_seal_seed, ice)
   bay.run_one_second()
   drawn = checked_picture(bay)
   expect drawn.contains("A11@") and drawn.contains("!!")
@@ -144,19 +143,17 @@ test "a strained bond is drawn whole beside a long label, at any slant" {
 test "the most rafts that the ice can make each get a letter" {
   var ice = Ice()
   for i in 0..46 {
-    number = ice.start("ann", vec2(34.0, 20.0))
-    ice.shift([number], vec2(F64(i % 10 * 3 - 32), F64(i / 10 * 3 - 18)))
+    number = building.place(edit ice, "ann", 2 + i % 10 * 3, 2 + i / 10 * 3)
     _ = ice.chip(number, 200)
     if i % 2 == 1 { ice.freeze(Pair(number - 1, number)) }
   }
 
-  expect ice.start("ann", vec2(34.0, 20.0)) fails :no_slush
+  expect ice.start("ann", building.empty_corner) fails :no_slush
   expect checked_picture(Bay(1, ice)).contains("W46")
 }
 
 test "a raft's line gives its load, and warns only if it's over the swell's limit" {
-  // With this seed, a fur seal boards in the first second.
-  var bay = Bay(40, grid(2))
+  var bay = Bay(early_seal_seed, grid(2))
   bay.run_one_second()
   expect map(bay).contains("Raft A: 8/12 m2, 100/140 kg, stiffness 1, plates 1 2\n")
 
@@ -166,7 +163,7 @@ test "a raft's line gives its load, and warns only if it's over the swell's limi
     ice.snap(ice.bonds[ice.bonds.size - 1].pair, 60)
   }
 
-  expect map(Bay(40, ice)).count("(too stiff!)") == excess
+  expect map(Bay(early_seal_seed, ice)).count("(too stiff!)") == excess
 }
 
 test "a look gives a plate's ice and its raft's bonds" {

@@ -233,8 +233,8 @@ test "a share of 0 doesn't keep an absent player on the list" {
 }
 
 test "a seal's points go to its raft as it is when the rest ends" {
-  // With this seed, a fur seal boards in the first second.
-  var game = Game { bay: Bay(40, building.raft_of(["ann", "bo", "cy"])) }, tx = Tx.for_test()
+  var game = Game { bay: Bay(building.early_seal_seed, building.raft_of(["ann", "bo", "cy"])) }
+  var tx = Tx.for_test()
   _ = game.join("ann")
   _ = game.run(120)
   _ = game.play(edit tx, "bo", :cut(2, 3))
@@ -244,7 +244,8 @@ test "a seal's points go to its raft as it is when the rest ends" {
 test "who lists a crowd of absent scorers" {
   var season = Season()
   season.award(List.filled_by(20_000, i => shares.Share { owner: "p{i}", points: i + 1 }))
-  lines = Game { bay: building.full_bay(1), season }.standings().lines().map(line => "{line}")
+  lines =
+    Game { bay: Bay(1, building.forty_plates()), season }.standings().lines().map(line => "{line}")
   expect lines.size == 20_002 and lines[1] == "p19999 (away): 20,000 points, no plates"
 }
 
@@ -273,7 +274,7 @@ test "a lone plate is a raft of one, and its rim melts with it" {
 }
 
 test "melting a raft lists its plates in order, and leaves a piece that was cut off" {
-  var ice = building.full_bay(1).ice
+  var ice = building.forty_plates()
   for number in 1..=40 {
     if number is not 10 | 2 | 9 | 4 | 5 { ice.melt(number) }
   }

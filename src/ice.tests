@@ -1,4 +1,5 @@
 import vectors { vec2 }
+import ./building
 
 test "a plate is made of slush, and melts back into it" {
   var ice = Ice {}
@@ -20,13 +21,9 @@ test "a plate starts only in open water" {
 }
 
 test "the slush makes forty fresh plates" {
-  var ice = Ice {}
-  for i in 0..40 {
-    _ = ice.start("ann", vec2(F64(2 + i % 9 * 4), F64(2 + i / 9 * 4)))
-  }
-
-  expect ice.slush == 0
-  expect ice.start("ann", vec2(34.0, 20.0)) fails :no_slush
+  var ice = building.forty_plates()
+  expect ice.plates.size == 40 and ice.slush == 0
+  expect ice.start("ann", building.empty_corner) fails :no_slush
 }
 
 test "a plate's room shrinks once half its edge is gone, and its rim floats more" {

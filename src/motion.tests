@@ -1,4 +1,5 @@
 import random
+import ./bay { Bay }
 import ./building { plates_at }
 
 const east: Vector = vec2(1.0, 0.0)
@@ -85,7 +86,8 @@ test "rafts that knock don't freeze on the rebound by their other plates" {
 
 test "in crowded play, no two rafts freeze within 5 s of knocking" {
   seed = u64(each(0..12))
-  var bay = building.full_bay(seed), rng = random.new(seed), knocks = List<(Int, Raft, Raft)>()
+  var bay = Bay(seed, building.forty_plates()), rng = random.new(seed)
+  var knocks = List<(Int, Raft, Raft)>()
   spot = vec2(36.0 * rng.float(), 22.0 * rng.float())
   for second in 0..90 {
     building.herd(edit bay, edit rng, spot)
@@ -126,8 +128,7 @@ test "a plate that settles in a notch freezes to both sides" {
 }
 
 test "in a crowded bay, plates stay off the shore and off each other" (seed: u8) {
-  var ice = plates_at(List.filled_by(40, i => (2 + i % 9 * 4, 2 + i / 9 * 4)))
-  var rng = random.new(seed)
+  var ice = building.forty_plates(), rng = random.new(seed)
   for _ in 0..20 {
     for _ in 0..5 {
       angle = 7.0 * rng.float()
