@@ -5,26 +5,34 @@ import server/scenarios { checkpoint, close, send_sigterm, wait, write_bytes, wr
 import ./commands
 import ./reading
 
-fn with_server(scenario: fn()) {
-  scenarios.run(main, settings: ["--listen", "127.0.0.1:8090", "--seed", "1"], scenario)
+// `options` are any more arguments for main.
+fn with_server(seed: Str = "1", options: [Str] = [], scenario: fn()) {
+  settings = ["--listen", "127.0.0.1:8090", "--seed", seed] + options
+  scenarios.run(main, settings: settings, scenario)
 }
 
-// Begins the scenario just after the bay's first second.
+// The owner's cases all have this seed, and begin just after the bay's first second.
 fn with_seed_8(scenario: fn()) {
-  scenarios.run(main, settings: ["--listen", "127.0.0.1:8090", "--seed", "8"], () => {
+  with_server(seed: "8", () => {
     wait(1.1s)
     scenario()
   })
 }
 
-fn with_seasons_of(length: Str, scenario: fn()) {
-  settings = ["--listen", "127.0.0.1:8090", "--seed", "1", "--season", length]
-  scenarios.run(main, settings: settings, scenario)
-}
+// `write_bytes` takes a reply to be whole after this long a pause.
+const pause_after_reply = 100ms
 
-// Sends text on the named connection, which stays open, and returns what arrives within a second.
+// Sends text on the named connection, which stays open, and returns all that has arrived. That
+// takes `pause_after_reply`, or up to a second more if nothing arrives at once.
 fn send(connection: Str, text: Str) -> Text {
   write_bytes(connection, text, 1s).bytes().utf8_lossy()
+}
+
+// Sends a command and waits out the rest of a second, so that a loop keeps step with the bay.
+fn send_and_finish_second(connection: Str, command: Str) -> Text {
+  reply = send(connection, command)
+  wait(1s - pause_after_reply)
+  reply
 }
 
 fn receive(connection: Str) -> Text { send(connection, "") }
@@ -39,6 +47,15 @@ fn await_news(name: Str, text: Str, news: Str, patience: Duration = 20s) -> Text
 }
 
 fn join(name: Str) { expect send(name, "{name}\n").contains("Welcome, {name}.") }
+
+// The moves that the help suggests. Plates 1 and 2 freeze together a few seconds later.
+const first_raft = "start 14 11\nstart 19 11\nnudge 1 to 2\n"
+
+fn starts(spots: [Str]) -> Text { spots.map(spot => "start {spot}\n").join("") }
+
+fn nudges(numbers: [Int], aim: Str) -> Text {
+  numbers.map(number => "nudge {number} {aim}\n").join("")
+}
 
 test "a player starts and melts a plate, and a typo does no harm" with scenarios {
   with_server(() => {
@@ -215,7 +232,7 @@ test "of those who melt a plate at once, only its owner does" with scenarios {
 test "a raft melts in one go, and its ice and numbers are free again" with scenarios {
   with_server(() => {
     join("ann")
-    _ = await_news("ann", "start 14 11\nstart 19 11\nnudge 1 to 2\n", "freeze")
+    _ = await_news("ann", first_raft, "freeze")
     expect send("ann", "start 5 5\nmelt raft 2\n")
       == "Slush gathers into plate 3.\nPlates 1 2 melt into slush.\n"
 
@@ -229,7 +246,7 @@ test "a raft melts in one go, and its ice and numbers are free again" with scena
 test "a raft can't be melted by another's plate, or by one that isn't there" with scenarios {
   with_server(() => {
     for name in ["ann", "bo"] { join(name) }
-    _ = await_news("bo", "start 14 11\nstart 19 11\nnudge 1 to 2\n", "freeze")
+    _ = await_news("bo", first_raft, "freeze")
     expect send("ann", "melt raft 2\nmelt raft 7\n")
       == "? Plate 2 belongs to bo.\n? There is no plate 7.\n"
     expect send("ann", "map\n").contains(", stiffness 1, plates 1 2\n")
@@ -238,7 +255,7 @@ test "a raft can't be melted by another's plate, or by one that isn't there" wit
 
 test "a raft with a plate of another player who is in the bay stays whole" with scenarios {
   with_seed_8(() => {
-    _ = send("ann", "ann\nstart 14 11\nstart 19 11\nnudge 1 to 2\n")
+    _ = send("ann", "ann\n" + first_raft)
     _ = send("bo", "bo\nstart 24 11\nnudge 3 to 2\n")
     wait(24s)
     expect send("ann", "melt raft 1\n").ends_with("\n? Plate 3 belongs to bo.\n")
@@ -249,7 +266,7 @@ test "a raft with a plate of another player who is in the bay stays whole" with 
 test "of those who melt an abandoned raft at once, one melts it all" with scenarios {
   with_server(() => {
     for name in ["ann", "p0", "p1", "p2"] { join(name) }
-    _ = await_news("ann", "start 14 11\nstart 19 11\nnudge 1 to 2\n", "freeze")
+    _ = await_news("ann", first_raft, "freeze")
     _ = send("ann", "quit\n")
     replies =
       simulate(only: [], () => tasks.map_index(3, i => send("p{i}", "melt raft {1 + i % 2}\n")))
@@ -284,7 +301,7 @@ test "a shared raft that's melted as its other owner returns goes whole or stays
 test "a mistyped melt gets a hint, and a plain one melts just its plate" with scenarios {
   with_server(() => {
     join("ann")
-    _ = await_news("ann", "start 14 11\nstart 19 11\nnudge 1 to 2\n", "1 and 2 freeze")
+    _ = await_news("ann", first_raft, "1 and 2 freeze")
     _ = await_news("ann", "start 24 11\nnudge 3 to 2\n", "2 and 3 freeze")
     for line in ["melt", "melt raft", "melt raft A", "melt raft 0", "melt raft 1 2"] {
       expect send("ann", "{line}\n") == "? Try: melt [raft] PLATE\n"
@@ -346,12 +363,6 @@ test "two players' plates freeze together, and only they hear of it" with scenar
   })
 }
 
-fn starts(spots: [Str]) -> Text { spots.map(spot => "start {spot}\n").join("") }
-
-fn nudges(numbers: [Int], aim: Str) -> Text {
-  numbers.map(number => "nudge {number} {aim}\n").join("")
-}
-
 test "both owners hear every crack of a raft that breaks in three, and a watcher hears none"
     with scenarios {
   with_seed_8(() => {
@@ -382,10 +393,9 @@ test "a stiff raft outlasts a swell if melting a plate moves its middle" with sc
     var seen = send("ann", "ann\n" + starts(spots) + nudges([1, 3, 4, 5, 6, 7], "to 2"))
     wait(99s)
     for second in 100..=120 {
-      reply = send("ann", if second == 108 { "melt 1\nmap\n" } else { "map\n" })
+      reply = send_and_finish_second("ann", if second == 108 { "melt 1\nmap\n" } else { "map\n" })
       expect reply.contains(if second < 120 { "(too stiff!)" } else { "The swell has passed." })
       seen += reply
-      wait(900ms)  // Sending took the rest of the second.
     }
 
     expect ["4-7", "3-6"].all(bond => seen.contains("Bond {bond} is strained to 84%."))
@@ -445,8 +455,7 @@ test "labels don't run together in a crush" with scenarios {
     spots = ["2 6", "6 6", "10 2", "14 2", "14 14", "18 10", "22 6", "22 10", "22 14"]
     _ = send("ann", "ann\n" + starts(spots))
     for _ in 1..=13 {
-      _ = send("ann", nudges([1, 2, 3, 4, 5, 6, 7, 8, 9], "nw hard"))
-      wait(900ms)  // Sending took the rest of the second.
+      _ = send_and_finish_second("ann", nudges([1, 2, 3, 4, 5, 6, 7, 8, 9], "nw hard"))
     }
 
     map = send("ann", "map\n")
@@ -487,7 +496,7 @@ test "a season lasts 1200 s by default, as the map and the scores say" with scen
 
 test "seasons of the length that was asked for run even in an empty bay" with scenarios {
   (length, line) = each(("30", "Season 3 ends in 25 s.\n"), ("7200", "Season 1 ends in 7135 s.\n"))
-  with_seasons_of(length, () => {
+  with_server(options: ["--season", length], () => {
     wait(65s)
     join("ann")
     expect send("ann", "who\n").starts_with(line)
@@ -503,9 +512,9 @@ test "a bad length of season exits with 2, without listening" with scenarios {
 }
 
 test "a raft lasts until the season's time is up, and then the bay thaws" with scenarios {
-  with_seasons_of("30", () => {
+  with_server(options: ["--season", "30"], () => {
     join("ann")
-    heard = await_news("ann", "start 14 11\nstart 19 11\nnudge 1 to 2\n", "thaw", 30s)
+    heard = await_news("ann", first_raft, "thaw", 30s)
     expect heard.ends_with("* The thaw comes in 10 s.\n")
 
     wait(9s)
@@ -524,9 +533,9 @@ test "a raft lasts until the season's time is up, and then the bay thaws" with s
 }
 
 test "a season that's won while nobody is in the bay goes on the record" with scenarios {
-  with_seasons_of("240", () => {
+  with_server(options: ["--season", "240"], () => {
     join("ann")
-    _ = await_news("ann", "start 14 11\nstart 19 11\nnudge 1 to 2\n", "rested: ann +10.", 4m)
+    _ = await_news("ann", first_raft, "rested: ann +10.", 4m)
     close("ann")
     wait(8m)
     join("bo")
@@ -536,7 +545,7 @@ test "a season that's won while nobody is in the bay goes on the record" with sc
 }
 
 test "moves that race the thaw fall wholly in one season or the other" with scenarios {
-  with_seasons_of("30", () => {
+  with_server(options: ["--season", "30"], () => {
     for i in 0..3 { join("p{i}") }
     _ = await_news("p0", "", "The thaw comes in 10 s.", 30s)
 
@@ -574,7 +583,7 @@ test "a name is lowered, and who lists digits before letters" with scenarios {
 
 test "anyone can cut and nudge the plates of a player who has quit" with scenarios {
   with_seed_8(() => {
-    _ = send("ann", "ann\nstart 14 11\nstart 19 11\nnudge 1 to 2\n")
+    _ = send("ann", "ann\n" + first_raft)
     wait(14s)
     _ = send("ann", "quit\n")
     wait(1s)
