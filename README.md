@@ -1,27 +1,69 @@
 # The Pancake Ice Nursery
 
-A game for any line-by-line TCP client. Everyone shares one freezing bay, where they start plates of ice, nudge them together into rafts, and try to keep those afloat through the swell while seals rest on them.
+This is the server for a game that friends play through any line-by-line TCP client. Everyone shares one freezing bay, where they start plates of ice, nudge them together into rafts, and try to keep those whole through the swell. Seals that rest on a raft earn points for its owners, and whoever has the most points when the bay thaws wins the season.
+
+## A first game
+Build the server and start it:
 
     stet build
-    tmp/main --listen 127.0.0.1:9000
+    tmp/main --listen 127.0.0.1:9000 --seed 40
 
-Then connect, as with `nc 127.0.0.1 9000`, give a name, and type:
+In another terminal, connect with `nc 127.0.0.1 9000`. Type what follows each `>` below. Lines that begin with `*` are news, and one that begins with `?` would be a refusal.
 
-    start 14 11
-    start 19 11
-    nudge 1 to 2
+    The Pancake Ice Nursery. What's your name?
+    > ann
+    Welcome, ann. Type help to learn the game.
+    > start 14 11
+    Slush gathers into plate 1.
+    > start 19 11
+    Slush gathers into plate 2.
+    > nudge 1 to 2
+    You give plate 1 a soft nudge.
 
-In a few seconds the plates freeze into a raft that a fur seal will take. An empty line shows the map, and `help` has its key. Lines that begin with `*` are news, and those with `?` are refusals. `--season SECONDS` sets a season's length, from 30 to 7200 and 1200 by default. `--seed 1` makes the server's dice repeatable.
+The bay runs in real time, so the other news, the countdowns and the plates' places depend on when you type. Here the moves came five seconds after the server started, and `...` marks lines that are left out. After about seven seconds the plates meet, and a seal finds your raft:
 
+    * A crabeater seal swims in. It needs 15 m2 and weighs 280 kg.
+    * Plates 1 and 2 freeze together.
+    * A fur seal hauls out on plate 1.
+    > map
+    ...
+     8|                                                                        |
+      |      ^           ^           /\/\                    v           v     |
+    10|                             { A1@}+/\/\                                |
+      |                              \/\/ { A2 }                               |
+    12|                                    \/\/                                |
+    ...
+    Raft A: 8/12 m2, 100/140 kg, stiffness 1, plates 1 2
+      @ A fur seal rests on plate 1 for 120 s more.
+    A crabeater seal wants 15 m2 for 280 kg, and waits 237 s.
+    Swell of 40 m comes in 88 s. It cracks rafts stiffer than 30.
+    Slush: 26600 kg.
+    Season 1 ends in 1188 s.
+
+`A1` is plate 1 in raft A, `+` is a bond, `@` is the seal, and the arrows show the current. The seal takes 8 of the raft's 12 square meters, and 100 of the 140 kg that it can float. Wait two minutes for its rest to end, and you have your first points:
+
+    ...
+    * A fur seal leaves plate 1, well rested: ann +10.
+    * A fur seal hauls out on plate 1.
+    > who
+    Season 1 ends in 1068 s.
+    ann: 10 points, plates 1 2
+    > quit
+    Goodbye.
+
+`--seed` makes the swell and the seals repeatable, so leave it out for a new game each time. `--season SECONDS` sets a season's length, which can be from 30 to 7200 and is 1200 by default.
+
+## Commands
 | Command | What it does |
 |-|-|
 | `start X Y` | Gathers slush into a plate, X meters east and Y meters south |
 | `nudge PLATE AIM [soft\|firm\|hard]` | Pushes a plate's raft. AIM is a compass point, `to 4`, or `to 4 5` for the notch between two plates |
 | `cut PLATE PLATE` | Breaks a bond |
 | `melt [raft] PLATE` | Turns a plate back into slush, or with `raft`, its whole raft. That's refused if the raft has a plate of another player who is in the bay |
-| `map`, `look PLATE`, `who` | Show the bay, one plate and its raft, or the scores |
+| `map`, `look PLATE`, `who` | Show the bay, one plate and its raft, or the scores. An empty line also shows the bay |
 | `seasons` | Shows the results of the last ten seasons in which someone scored |
-| `help`, `quit` | |
+| `help` | Explains the game, the commands and the map's symbols |
+| `quit` | Leaves the bay |
 
 ## How to play
 - **Knock, then join.** Plates that meet at up to 0.5 m/s freeze together. Faster ones chip, and half of the chips pile up as rim. A fresh plate has 6 m2 and floats 70 kg. Two hard knocks make it round, with 5 m2 and 160 kg. What counts is the speed at which plates meet, and they slow as they glide. So knock from close by, since even a hard nudge from far off can end in a freeze.
@@ -33,8 +75,10 @@ In a few seconds the plates freeze into a raft that a fur seal will take. An emp
 ## Limits
 - Nothing is saved over a restart, not even the record of seasons.
 - Names have no passwords, since this is a game among friends. Whoever gives an absent player's name has their plates and points.
+- Nobody can score in a season of 120 s or less, since the thaw comes before any seal can finish its rest.
 - An idle player keeps their plates until the thaw.
 - If your network vanishes, the server hangs up once your machine has taken none of what it was sent for a minute. Then you can come back by your name. That needs the server's system to tell what a client has taken. Linux and macOS do, but Windows doesn't and gVisor may not. There your name stays taken until the system gives up on the connection, which can take many minutes.
+- A client with a full buffer that takes just a few bytes a minute may be dropped too.
 - Plates may ride over each other in a crush, and keep their room.
 
 ## What's proved
