@@ -82,27 +82,45 @@ The bay runs in real time, so the other news, the countdowns and the plates' pla
 - Plates may ride over each other in a crush, and keep their room.
 
 ## What's proved
+`stet prove` shows that these rules hold in every possible game. The next section says where each proof stops.
 - **Ice.** The slush and the plates always weigh the same in all, and what's chipped off an edge becomes rim or slush.
 - **Rafts.** The plates of a raft are joined by chains of bonds, no bond leads out of it, and every plate is in exactly one raft.
-- **Seals.** After every move and every second, each raft has the room and the flotation for its seals, and each of them lies on a plate of its own. No second ends with a seal in the water that some raft could take. A seal stays until its rest is over, as long as its plate does and its raft can carry all its seals. Which raft a seal picks, and which seals an overloaded raft keeps, are only tested.
-- **Shares.** A rested seal's shares add up to exactly its points, and go only to its raft's owners. Each owner gets their part rounded down, or one point more, and more plates never earn less. Until the thaw, shares are all that changes a score. Who gets a leftover point is only tested. So is that every finished rest is paid for just once, and no unfinished one is.
-- **Winners.** If anyone scored, the season's recorded winners are exactly those with the most points. A result never changes, and is dropped only once there are ten newer ones. That points from the season's last second count is only tested.
-- **The thaw.** It comes just when the season's seconds run out. Then all the ice is slush, and the next season starts with its whole length and no plate, bond, seal or point. That the swell starts over, and that no wait to freeze carries over, are only tested.
-- **Collisions.** Rafts that run into each other at up to 0.5 m/s aren't chipped, and they freeze together unless the two plates that touch are waiting to freeze. Any faster, they don't freeze, and just those two plates lose some edge, if they have any. No plate of one raft can then freeze to the other until a wait is over. Drifting, even into the shore, chips nothing. Which plates touch and how fast is only tested. So is that a crack or a cut also starts a wait, and nothing else does.
-- **The swell.** Only a move, the thaw or a running swell breaks a bond. The swell breaks one only if it was strained already and its raft is too stiff. That the swell does crack such a raft, if its middle stays put, is only tested.
-- **Moves.** No plate ever changes hands, and only `melt` or the thaw removes one. A nudge changes only the plates of one raft, and no other move changes a plate that stays. A move breaks no bond but the one that it cuts, or those of the plates that it melts. You're never refused `melt PLATE` for your own. That `start`, `nudge` and `cut` work whenever they should is only tested.
-- **Your plates.** While you're in the bay, nobody else can join by your name, melt your plate, nudge a raft by it, or cut a bond between two of yours. But others can push your raft by a plate in it that's theirs or an absent player's, and a dropped connection counts as leaving. That each connection plays and leaves under its own name is only tested.
-- **Melting a raft.** `melt raft` works just when the plate exists, and every plate of its raft is yours or an absent player's. Then the whole raft is gone, and every other plate and bond is just as it was. Otherwise it's refused, and nothing changes. The reply is given exactly the melted plates, lowest first, but writing them out is only tested.
-- **The map.** The picture has a label for every plate and a `!!` for every strained bond, and nothing covers them. No two labels touch on a row. That no label is repeated, and that nothing else reads as one, is only tested. The list below it has every raft of two or more plates, every strained bond and every seal. That two waiting seals whose lines read the same get a line each is only tested. So are the line of lone plates, where things are drawn, and putting the picture and the list together.
-- **The clock.** Working out a second of the game always ends and never crashes, unless memory runs out, or a score or a season's number reaches 2^63. That the server works out one each second is only tested.
+- **Seals.** After every move and every second, each raft has the room and the flotation for its seals, and each of them lies on a plate of its own. No second ends with a seal in the water that some raft could take. A seal stays until its rest is over, as long as its plate does and its raft can carry all its seals.
+- **Shares.** A rested seal's shares add up to exactly its points, and go only to its raft's owners. Each owner gets their part rounded down, or one point more, and more plates never earn less. Until the thaw, shares are all that changes a score.
+- **Winners.** If anyone scored, the season's recorded winners are exactly those with the most points. A result never changes, and is dropped only once there are ten newer ones.
+- **The thaw.** It comes just when the season's seconds run out. Then all the ice is slush, and the next season starts with its whole length and no plate, bond, seal or point.
+- **Collisions.** Rafts that run into each other at up to 0.5 m/s aren't chipped, and they freeze together unless the two plates that touch are waiting to freeze. If they meet any faster, they don't freeze, and just those two plates lose some edge, if they have any. No plate of one raft can then freeze to the other until a wait is over. Drifting, even into the shore, chips nothing.
+- **The swell.** Only a move, the thaw or a running swell breaks a bond. The swell breaks one only if it was strained already and its raft is too stiff.
+- **Moves.** No plate ever changes hands, and only `melt` or the thaw removes one. A nudge changes only the plates of one raft, and no other move changes a plate that stays. A move breaks no bond but the one that it cuts, or those of the plates that it melts. You're never refused `melt PLATE` for your own.
+- **Your plates.** While you're in the bay, nobody else can join by your name, melt your plate, nudge a raft by it, or cut a bond between two of yours. But others can push your raft by a plate in it that's theirs or an absent player's, and a dropped connection counts as leaving.
+- **Melting a raft.** `melt raft` works just when the plate exists, and every plate of its raft is yours or an absent player's. Then the whole raft is gone, and every other plate and bond is just as it was. Otherwise it's refused, and nothing changes. The reply is made from a list of exactly the melted plates, lowest first.
+- **The map.** The picture has a label for every plate and a `!!` for every strained bond, and nothing covers them. No two labels touch on a row. The list below it has every raft of two or more plates, every strained bond and every seal.
+- **The clock.** Working out a second of the game always ends and never crashes, unless memory runs out, or a score or a season's number reaches 2^63.
 
-These are only tested, in all of the rules above:
-- The game's figures: a plate's room and flotation, a seal's size and points, how much a knock chips, a raft's stiffness, a swell's limit, and how long a rest, a strain or a wait to freeze lasts.
-- How rafts move.
-- Hanging up on a client that takes nothing, and keeping one that only watches. `PROGRAM=tmp/main slow/outages.py` tries that with real lost packets, in four minutes.
-- Reading what you type, and what you're told: replies, which refusal you get, the news and warnings, `who`, `look`, `seasons`, and the words on the map.
+## What's only tested
+`stet test --scripts` tries these on examples and on random play, but nothing proves them.
+- **The game's figures.** Tests check a plate's room and flotation, a seal's size and points, how much a knock chips, a raft's stiffness, a swell's limit, and how long a rest, a strain or a wait to freeze lasts.
+- **Seals.** Tests check which raft a seal picks, and which seals an overloaded raft keeps.
+- **Shares and winners.** A leftover point goes to the right owner. Every finished rest is paid for just once, and no unfinished one is. Points from a season's last second count.
+- **The thaw.** The swell starts over, and no wait to freeze carries over.
+- **Collisions.** Tests check how rafts move, which plates touch, and how fast they meet. A crack or a cut starts a wait to freeze, as a knock does, and nothing else starts one.
+- **The swell.** It does crack a raft that's too stiff, if the raft's middle stays put.
+- **Moves and your plates.** `start`, `nudge` and `cut` work whenever they should. Each connection plays and leaves under its own name.
+- **The map.** No label is repeated, and nothing else reads as one. Two waiting seals whose lines read the same get a line each. Tests also check the line of lone plates, where things are drawn, and how the picture and the list are put together.
+- **The clock.** The server works out one second of the game each second.
+- **Words.** Tests check how your lines are read, and all that you're told: the replies, including how melted plates are written out, which refusal you get, the news and who hears it, the warnings, `who`, `look`, `seasons`, and the words on the map.
+- **Hanging up.** The server drops a client that takes nothing, and keeps one that only watches. `PROGRAM=tmp/main slow/outages.py` tries that with real lost packets, in four minutes.
 
 A command's own lookups and arithmetic are checked each time it runs, and so is that the map has room for its marks and letters for its rafts. If such a check fails, the move is undone and that one connection ends.
 
 ## The code
-In src/, `sea`, `plates`, `bonds`, `ice` and `rafts` are what the bay is made of. `motion`, `swell` and `seals` are what happens in it, and `bay` runs them. `shares` divides a seal's points, and `seasons` keeps the clock, the scores and the record. `game` adds the players, `commands` is what they type, `chart` and `canvas` are what they see, and `talk` and `main` serve it. `stalls` notices a client that has stopped taking what it's sent.
+NOTES.md has the rules that must always hold, and the smaller ones that this page leaves out. The modules are in src/:
+- `sea`, `plates`, `bonds`, `ice` and `rafts` are what the bay is made of.
+- `motion`, `swell` and `seals` are what happens in it. `bay` runs them, and collects their `events`.
+- `shares` divides a seal's points, and `seasons` keeps the season's clock, the scores and the record. A `countdown` times seasons, seals and the swell.
+- `game` adds the `players`, and runs each second. Its part `moves` has the moves and who may make them, and `audience` decides who hears which news.
+- `commands` reads what players type, `aims` works out which way a nudge goes, and `refusals` says why a move can't be made.
+- `chart` draws the map on a `canvas` and answers `look`, and `standings` answers `who`.
+- `main` and `talk` serve it all, and `stalls` notices a client that has stopped taking what it's sent.
+
+A module's tests are in it or beside it, except that src/game.tests covers `audience` and `standings`. They get ready-made ice from src/building.tests, and read maps with src/reading.tests. The tests in src/scenes/ play against the whole server on a simulated network, with the helpers in src/main.tests. test/full_bay.stet fills the built server over real sockets.
