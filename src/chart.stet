@@ -98,6 +98,12 @@ fn picture(bay: Bay, joined: [Raft]) -> Canvas {
   }
 
   for number, plate in bay.ice.plates {
+    invariant every done, _ in bay.ice.plates {
+      if not _rest.has(done) and label(bay, joined, done) returns text {
+        drawn.times_pinned(:label, text) >= 1
+      }
+    }
+
     drawn.pin(plate.position, :label, label(bay, joined, number))
   }
 
