@@ -18,7 +18,7 @@
 ## Other rules
 - The bay is 36 m by 22 m, and has ice for 40 fresh plates. A player may have 12 plates.
 - A new plate needs a meter of open water from other plates, and takes the lowest free number.
-- The bay runs in real time, even when it's empty. A season is counted in the bay's seconds, so it runs long if the server falls behind.
+- The bay runs even when it's empty. A season is counted in the bay's seconds, so it runs long if the server falls behind.
 - The current is a slow clockwise gyre.
 - A raft moves as one piece and doesn't turn. The shore stops it without harm.
 - Nudges don't add up, and a larger raft moves more slowly.
